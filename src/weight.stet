@@ -1,0 +1,81 @@
+// Numbers from zero up, with an F64's precision and a far wider range.
+//
+// A few hundred observations, or one long silence, can take a probability below the smallest F64.
+// If it became zero, its state would be ruled out for good, and a later observation that pointed to
+// it would be reported as impossible. So zero is a case of its own, which rounding never produces.
+
+const least_fraction = (1.0).ldexp(-64)
+const fraction_limit = (1.0).ldexp(64)
+const radix_bits = 128
+const radix = (1.0).ldexp(radix_bits)
+
+// Stands for fraction * radix^scale. The radix is large so that ordinary probabilities all have a
+// scale of 0, and are added without being aligned. A tick or an observation moves a scale by less
+// than 20, so 2^63 ticks could overflow an Int, but not an i128.
+pub type Magnitude { fraction: F64, scale: i128 } where least_fraction <= fraction < fraction_limit
+
+pub type Weight = zero | positive(Magnitude)
+
+pub const one = Weight.of(1.0)
+
+// Returns true if a Weight can stand for the number.
+pub fn is_weight(number: F64) -> Bool { 0.0 <= number <= F64.max_value() }
+
+pub fn Weight.of(number: F64) -> Weight {
+  require is_weight(number)
+
+  if number == 0.0 { return :zero }
+  (fraction, exponent) = number.frexp()
+  scale = (exponent + radix_bits / 2 - 1).floor_div(radix_bits)
+  :positive(Magnitude { fraction: fraction.ldexp(exponent - scale * radix_bits), scale })
+}
+
+// A positive weight that's too small for an F64 is rounded up, so that 0 always means impossible.
+pub fn Weight.to_float(self) -> F64 {
+  :positive(size) = self else return 0.0
+
+  // Any scale beyond these is as far outside an F64's range as they are.
+  scale = Int(min(max(size.scale, -10), 10))
+  max(size.fraction.ldexp(scale * radix_bits), F64.smallest_normal())
+}
+
+pub inline fn Weight.plus(self, other: Weight) -> Weight {
+  :positive(a) = self else return other
+  :positive(b) = other else return self
+  :positive(if a.scale >= b.scale { add_smaller(a, b) } else { add_smaller(b, a) })
+}
+
+pub inline fn Weight.times(self, other: Weight) -> Weight {
+  :positive(a) = self else return :zero
+  :positive(b) = other else return :zero
+  :positive(rescaled(a.fraction * b.fraction, a.scale + b.scale))
+}
+
+pub fn Weight.divided_by(self, other: Weight) -> Weight {
+  require other is :positive(_)
+
+  :positive(a) = self else return :zero
+  :positive(b) = other else never
+  :positive(rescaled(a.fraction / b.fraction, a.scale - b.scale))
+}
+
+inline fn add_smaller(large: Magnitude, small: Magnitude) -> Magnitude {
+  if small.scale == large.scale {
+    return rescaled(large.fraction + small.fraction, large.scale)
+  }
+
+  // Two scales down, a number is too small to change the sum's last bit.
+  if small.scale + 1 < large.scale { return large }
+  rescaled(large.fraction + small.fraction / radix, large.scale)
+}
+
+// Takes a fraction that's within one radix of its range.
+inline fn rescaled(fraction: F64, scale: i128) -> Magnitude {
+  if fraction < least_fraction {
+    Magnitude { fraction: fraction * radix, scale: scale - 1 }
+  } else if fraction >= fraction_limit {
+    Magnitude { fraction: fraction / radix, scale: scale + 1 }
+  } else {
+    Magnitude { fraction, scale }
+  }
+}
