@@ -1,0 +1,42 @@
+// Lists of weights, with one for each state, and square matrices of them.
+
+import ./weight { Weight }
+
+pub type Vector = List<Weight>
+pub type Matrix = List<Vector>
+
+pub fn zeros(size: Size) -> Vector { List.filled(size, Weight.zero) }
+
+pub fn has_positive(weights: [Weight]) -> Bool { weights.any(weight => weight is :positive(_)) }
+
+pub fn total(weights: [Weight]) -> Weight {
+  var sum = Weight.zero
+  for weight in weights { sum = sum.plus(weight) }
+  sum
+}
+
+// Scales the weights so that they add up to 1.
+pub fn normalized(weights: [Weight]) -> Vector {
+  require has_positive(weights)
+
+  sum = total(weights)
+  weights.map(weight => weight.divided_by(sum))
+}
+
+// Multiplies a row vector by a matrix.
+pub fn product(weights: [Weight], matrix: [Vector]) -> Vector {
+  require weights.size == matrix.size
+
+  var sum = zeros(weights.size)
+  for from, row in matrix {
+    if weights[from] is :positive(_) { add_multiple(edit sum, weights[from], row) }
+  }
+
+  sum
+}
+
+fn add_multiple(edit sum: [Weight], factor: Weight, row: [Weight]) {
+  require sum.size == row.size
+
+  for to in 0..sum.size { sum[to] = sum[to].plus(factor.times(row[to])) }
+}
