@@ -10,6 +10,7 @@ pub type Tick = filter.Tick
 
 pub type Change<State> = model.Change<State>
 pub type ModelError = model.ModelError
+pub type Outcome = filter.Outcome
 pub type Refusal = filter.Refusal
 
 pub data Settings {
@@ -39,6 +40,15 @@ pub fn Tracker.new<State: Key + Copy + Owned + Shown>(
     states: checked.states,
     filter: Filter.new(checked.start, checked.chances, settings.start_tick),
   }
+}
+
+// Takes in an observation, as how likely it would be in each state. Only the likelihoods' ratios
+// matter, so they may be densities. If it's impossible, time passes as though nothing was observed.
+//
+// The tick can't be before that of the last accepted observation. It can be before the current one.
+pub fn Tracker.observe(edit self, tick: Int, likelihood_in: fn(State) -> F64) -> Outcome
+    fails Refusal {
+  @filter.observe(tick, @states.map(likelihood_in))
 }
 
 // Lets time pass, with nothing observed.

@@ -48,3 +48,84 @@ test "time can't go back" {
   expect pump.advance_to(each(4, -1, Int.min_value())) fails :too_early(5)
   expect pump.current() == before
 }
+
+fn only(state: Pump, actual: Pump) -> F64 {
+  if state == actual { 1.0 } else { 0.0 }
+}
+
+fn rattle(state: Pump) -> F64 {
+  if state == :worn { 0.9 } else { 0.1 }
+}
+
+fn are_near<State: Key>(actual: Map<State, F64>, expected: [F64]) -> Bool {
+  actual.size == expected.size
+    and every at, number in expected { actual.value_at(at).is_near(number, 1e-12) }
+}
+
+test "an observation weighs each state by its likelihood, on any scale" {
+  scale = each(1.0, 1e-300, 1e308)
+  var pump = new_pump()
+  expect pump.observe(1, state => rattle(state) * scale) == :accepted
+  expect pump.current().tick == 1
+  expect are_near(pump.current().probabilities, [0.25, 0.75, 0.0, 0.0])
+}
+
+test "two observations at one tick both count" {
+  var pump = new_pump()
+  for _ in 0..2 { expect pump.observe(1, rattle) == :accepted }
+  expect are_near(pump.current().probabilities, [1.0 / 28.0, 27.0 / 28.0, 0.0, 0.0])
+}
+
+test "an impossible observation is reported, and is the same as silence" {
+  // No pump is ever a spare, and none can break within a tick of being healthy.
+  (tick, seen) = each((9, Pump.spare), (4, Pump.broken), (3, Pump.worn))
+  var pump = new_pump()
+  expect pump.observe(3, state => only(state, :healthy)) == :accepted
+  var silent = copy pump
+
+  expect pump.observe(tick, state => only(state, seen)) == :impossible
+  expect pump.observe(tick, _ => 0.0) == :impossible
+  silent.advance_to(tick)
+  expect pump == silent
+}
+
+test "a state comes back from far below the smallest F64" {
+  var coin = Tracker<Text>.new([("fair", 1.0), ("bent", 1.0)], [])
+  for tick in 0..5000 {
+    _ = coin.observe(tick, state => if state == "fair" { 0.9 } else { 0.1 })
+  }
+
+  expect coin.current().probabilities["bent"] == F64.smallest_normal()
+
+  for tick in 5000..10_000 {
+    _ = coin.observe(tick, state => if state == "fair" { 0.1 } else { 0.9 })
+  }
+
+  expect are_near(coin.current().probabilities, [0.5, 0.5])
+}
+
+test "a pump may still be found healthy after the longest silence" {
+  var pump = new_pump()
+  expect pump.observe(Int.max_value(), state => only(state, :healthy)) == :accepted
+  expect pump.current().probabilities.values() == [1.0, 0.0, 0.0, 0.0]
+}
+
+test "an observation may arrive after the time has been advanced past it" {
+  var late = new_pump(), prompt = new_pump()
+  late.advance_to(10)
+  expect late.observe(4, rattle) == :accepted
+  expect prompt.observe(4, rattle) == :accepted
+  prompt.advance_to(10)
+  expect late.current() == prompt.current()
+}
+
+test "an observation that's refused changes nothing" {
+  var pump = new_pump()
+  expect pump.observe(5, rattle) == :accepted
+  before = copy pump
+  expect pump.observe(each(4, -1, Int.min_value()), rattle) fails :too_early(5)
+
+  bad = each(-0.5, F64.nan(), F64.infinity())
+  expect pump.observe(99, state => if state == :spare { bad } else { 1.0 }) fails :bad_likelihood(3)
+  expect pump == before
+}

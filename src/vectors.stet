@@ -23,6 +23,13 @@ pub fn normalized(weights: [Weight]) -> Vector {
   weights.map(weight => weight.divided_by(sum))
 }
 
+// Multiplies each state's two weights.
+pub fn pairwise(a: [Weight], b: [Weight]) -> Vector {
+  require a.size == b.size
+
+  List.filled_by(a.size, state => a[state].times(b[state]))
+}
+
 // Multiplies a row vector by a matrix.
 pub fn product(weights: [Weight], matrix: [Vector]) -> Vector {
   require weights.size == matrix.size
