@@ -13,7 +13,12 @@ pub type ModelError = model.ModelError
 pub type Outcome = filter.Outcome
 pub type Refusal = filter.Refusal
 
+// No probability could be above 1, so that isn't allowed as a threshold.
+pub type Confidence = F64 where 0.0 <= it < 1.0
+
 pub data Settings {
+  // A state is named only if its probability is above this.
+  confidence: Confidence = 0.95,
   // The tick that the starting weights describe.
   start_tick: filter.Tick = 0,
 }
@@ -23,9 +28,15 @@ pub data Estimate<State: Key> {
   tick: Int,
   // Has every state, in the order that they were declared.
   probabilities: Map<State, F64>,
+  // The likeliest state, or none if it's tied with another or isn't above the threshold.
+  state: State?,
 }
 
-pub type Tracker<State: Key + Copy + Owned> { states: List<State>, filter: Filter }
+pub type Tracker<State: Key + Copy + Owned> {
+  states: List<State>,
+  confidence: Confidence,
+  filter: Filter,
+}
 
 // Takes each state with its starting weight, and the chances of changing in one tick. Only the
 // weights' ratios matter. A change that isn't listed never happens, and whatever a state's changes
@@ -38,6 +49,7 @@ pub fn Tracker.new<State: Key + Copy + Owned + Shown>(
   checked = Model<State>.new(states, changes)
   Tracker {
     states: checked.states,
+    confidence: settings.confidence,
     filter: Filter.new(checked.start, checked.chances, settings.start_tick),
   }
 }
@@ -58,7 +70,19 @@ pub fn Tracker.advance_to(edit self, tick: Int) fails Refusal { @filter.advance_
 pub fn Tracker.current(self) -> Estimate<State> { @estimate(@filter.now, @filter.current()) }
 
 fn Tracker.estimate(self, tick: Int, beliefs: [Weight]) -> Estimate<State> {
-  Estimate { tick, probabilities: @by_state(beliefs) }
+  probabilities = @by_state(beliefs)
+  Estimate { tick, state: confident_state(probabilities, @confidence), probabilities }
+}
+
+fn confident_state<State: Key + Copy>(probabilities: Map<State, F64>, confidence: F64) -> State? {
+  for state, probability in probabilities {
+    if probability > confidence
+        and probabilities.all((other, rival) => other == state or rival < probability) {
+      return state
+    }
+  }
+
+  none
 }
 
 fn Tracker.by_state(self, weights: [Weight]) -> Map<State, F64> {

@@ -129,3 +129,29 @@ test "an observation that's refused changes nothing" {
   expect pump.observe(99, state => if state == :spare { bad } else { 1.0 }) fails :bad_likelihood(3)
   expect pump == before
 }
+
+fn named(weights: [F64; 3], confidence: Confidence) -> Text? {
+  states: List<(Text, F64)> = [("a", weights[0]), ("b", weights[1]), ("c", weights[2])]
+  Tracker<Text>.new(states, [], Settings { confidence }).current().state
+}
+
+test "a state is named only if it's above the threshold" {
+  expect named([1.0, 6.0, 1.0], (0.75).nextafter(0.0)) == "b"
+  expect named([1.0, 6.0, 1.0], 0.75) is none
+  expect named([0.0, 0.0, 1.0], (1.0).nextafter(0.0)) == "c"
+}
+
+test "of several states above a low threshold, the likeliest is named unless it's tied" {
+  expect named([3.0, 3.0, 4.0], 0.0) == "c"
+  expect named([4.0, 2.0, 4.0], 0.0) is none
+}
+
+test "a state stops being named as silence wears the confidence away" {
+  var pump = new_pump(Settings { confidence: 0.7 })
+  for (tick, state) in [(1, some(Pump.healthy)), (2, none), (20, some(Pump.broken))] {
+    pump.advance_to(tick)
+    expect pump.current().state == state
+  }
+}
+
+expect [-0.1, 1.0, 95.0, F64.nan()].all(number => Confidence.of(number) is none)
