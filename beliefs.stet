@@ -7,7 +7,6 @@ import ./src/model { Model }
 import ./src/weight { Weight }
 
 pub type Tick = filter.Tick
-
 pub type Change<State> = model.Change<State>
 pub type ModelError = model.ModelError
 pub type Outcome = filter.Outcome
@@ -19,8 +18,11 @@ pub type Confidence = F64 where 0.0 <= it < 1.0
 pub data Settings {
   // A state is named only if its probability is above this.
   confidence: Confidence = 0.95,
+  // How many steps back an estimate can be revised. A step is the start, or a tick at which an
+  // observation was accepted.
+  hindsight: Size = 8,
   // The tick that the starting weights describe.
-  start_tick: filter.Tick = 0,
+  start_tick: Tick = 0,
 }
 
 // What's believed about one tick.
@@ -50,7 +52,7 @@ pub fn Tracker.new<State: Key + Copy + Owned + Shown>(
   Tracker {
     states: checked.states,
     confidence: settings.confidence,
-    filter: Filter.new(checked.start, checked.chances, settings.start_tick),
+    filter: Filter.new(checked.start, checked.chances, settings.start_tick, settings.hindsight),
   }
 }
 
@@ -68,6 +70,18 @@ pub fn Tracker.advance_to(edit self, tick: Int) fails Refusal { @filter.advance_
 
 // Returns the estimate for the latest tick that the tracker has been given.
 pub fn Tracker.current(self) -> Estimate<State> { @estimate(@filter.now, @filter.current()) }
+
+// Returns the estimate for an earlier step, in the light of all that has been observed since. The
+// latest step is 0 steps back. Returns none if there's no such step, or it's beyond the hindsight.
+pub fn Tracker.revised(self, steps_back: Int) -> Estimate<State>? {
+  @revised_at(try @filter.tick_of(steps_back))
+}
+
+// Does the same for any tick, silent or not, from the oldest step within the hindsight up to the
+// current tick. Returns none for any other.
+pub fn Tracker.revised_at(self, tick: Int) -> Estimate<State>? {
+  @estimate(tick, try @filter.revised(tick))
+}
 
 fn Tracker.estimate(self, tick: Int, beliefs: [Weight]) -> Estimate<State> {
   probabilities = @by_state(beliefs)

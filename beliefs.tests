@@ -155,3 +155,48 @@ test "a state stops being named as silence wears the confidence away" {
 }
 
 expect [-0.1, 1.0, 95.0, F64.nan()].all(number => Confidence.of(number) is none)
+
+// This is the worked example in chapter 15 of Russell and Norvig's Artificial Intelligence.
+test "a second day's umbrella makes rain on the first day likelier" {
+  var weather = Tracker<Text>.new(
+    [("rain", 0.5), ("dry", 0.5)],
+    [
+      Change { from: "rain", to: "dry", chance: 0.3 },
+      Change { from: "dry", to: "rain", chance: 0.3 },
+    ],
+    Settings { confidence: 0.85 },
+  )
+
+  for (day, expected) in [(1, "0.818"), (2, "0.883")] {
+    expect weather.observe(day, state => if state == "rain" { 0.9 } else { 0.2 }) == :accepted
+    expect weather.current().probabilities["rain"].to_fixed(3) == expected
+  }
+
+  first_day = weather.revised(1) else panic("the first day is within the hindsight")
+  expect first_day.tick == 1 and first_day.state == "rain"
+  expect first_day.probabilities["rain"].to_fixed(3) == "0.883"
+}
+
+test "hindsight fills in the silent ticks" {
+  var pump = new_pump()
+  expect pump.observe(2, state => only(state, :broken)) == :accepted
+  expect pump.revised_at(1)?.probabilities.values() == [0.0, 1.0, 0.0, 0.0]
+
+  expect pump.observe(Int.max_value(), _ => 1.0) == :accepted
+  expect pump.revised_at(1 << 62)?.probabilities.values() == [0.0, 0.0, 1.0, 0.0]
+}
+
+test "hindsight reaches back the given number of steps, and no further" {
+  var pump = new_pump(Settings { hindsight: 2 })
+  expect pump.revised(0) == pump.current() and pump.revised(1) is none
+
+  // A second observation at a tick isn't a step, and nor is an impossible one or a silence.
+  for tick in [10, 20, 30, 30, 40] { expect pump.observe(tick, rattle) == :accepted }
+  expect pump.observe(45, _ => 0.0) == :impossible
+  pump.advance_to(50)
+
+  expect [0, 1, 2].map(back => pump.revised(back)?.tick) == [some(40), some(30), some(20)]
+  expect pump.revised(each(3, -1, Int.max_value())) is none
+  expect pump.revised_at(20) == pump.revised(2) and pump.revised_at(50) == pump.current()
+  expect pump.revised_at(each(19, 51, Int.min_value())) is none
+}

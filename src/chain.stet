@@ -46,3 +46,18 @@ pub fn Chain.forward(self, weights: [Weight], gap: Int) -> Vector {
 
   carried
 }
+
+// Takes the likelihood of some evidence given each state after a gap, and returns its likelihood
+// given each state before the gap.
+pub fn Chain.backward(self, likelihoods: [Weight], gap: Int) -> Vector {
+  require gap >= 0
+
+  var carried = copy likelihoods, left = gap
+  while left > 0 {
+    leap = @leaps[@longest_within(left)]
+    carried = leap.chances.map(row => vectors.dot(row, carried))
+    left -= leap.ticks
+  }
+
+  carried
+}

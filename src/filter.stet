@@ -1,4 +1,5 @@
-// The forward algorithm, over states that are known by their positions.
+// The forward algorithm, and a backward pass over its last few steps. States are known by their
+// positions.
 
 import ./chain { Chain }
 import ./vectors { Matrix, Vector }
@@ -23,15 +24,29 @@ Refusal is Shown {
 // An observation is impossible if its likelihood is 0 in every state whose probability isn't.
 pub type Outcome = accepted | impossible
 
-// What was believed at a tick, given what had been observed by then.
-type Step { tick: Tick, beliefs: Vector }
+// The start, or a tick at which observations were accepted.
+type Step {
+  tick: Tick,
+  // The likelihood in each state of all that was observed at this tick.
+  evidence: Vector,
+  // The probabilities at this tick, given what had been observed by then.
+  beliefs: Vector,
+}
 
 // The beliefs for `now` are worked out from the latest step when they're asked for, so that they
 // don't depend, even in their rounding, on how often the time was advanced.
-pub type Filter { chain: Chain, latest: Step, pub readonly now: Tick } where latest.tick <= now
+pub type Filter {
+  chain: Chain,
+  latest: Step,
+  // The steps before the latest, oldest first. At most `hindsight` of them are kept.
+  earlier: Deque<Step>,
+  hindsight: Size,
+  pub readonly now: Tick,
+} where latest.tick <= now
 
-pub fn Filter.new(take start: Vector, take chances: Matrix, tick: Tick) -> Filter {
-  Filter { chain: Chain.new(chances), latest: Step { tick, beliefs: start }, now: tick }
+pub fn Filter.new(take start: Vector, take chances: Matrix, tick: Tick, hindsight: Size) -> Filter {
+  latest = Step { tick, evidence: vectors.ones(start.size), beliefs: start }
+  Filter { chain: Chain.new(chances), latest, earlier: Deque(), hindsight, now: tick }
 }
 
 pub fn Filter.advance_to(edit self, tick: Int) fails Refusal {
@@ -50,7 +65,7 @@ pub fn Filter.observe(edit self, tick: Int, likelihoods: [F64]) -> Outcome fails
   joint = vectors.pairwise(@predicted(@latest, tick), evidence)
   if not vectors.has_positive(joint) { return :impossible }
 
-  @latest = Step { tick, beliefs: vectors.normalized(joint) }
+  @record(Step { tick, evidence, beliefs: vectors.normalized(joint) })
   :accepted
 }
 
@@ -59,7 +74,50 @@ fn Filter.reach(edit self, tick: Tick) {
   @now = max(@now, tick)
 }
 
+fn Filter.record(edit self, take step: Step) {
+  if step.tick == @latest.tick {
+    @latest = Step { ..step, evidence: vectors.pairwise(@latest.evidence, step.evidence) }
+    return
+  }
+
+  @earlier.push_back(replace(edit @latest, step))
+  if @earlier.size > @hindsight { @earlier.pop_front() }
+}
+
 pub fn Filter.current(self) -> Vector { vectors.normalized(@predicted(@latest, @now)) }
+
+// Returns the tick of the step that's this many before the latest, if it's still kept.
+pub fn Filter.tick_of(self, steps_back: Int) -> Int? {
+  if 0 <= steps_back <= @earlier.size { @step(steps_back).tick } else { none }
+}
+
+// Returns the probabilities at a tick, given what was observed both before it and since. Returns
+// none unless the tick is between the oldest step that's kept and now.
+pub fn Filter.revised(self, tick: Int) -> Vector? {
+  if tick > @now { return none }
+
+  // The likelihood of all that was observed after this step's tick, given each state at that tick.
+  // At the step that the tick falls in, it's given each state at the tick itself.
+  var later = vectors.ones(@latest.beliefs.size)
+  for steps_back in 0..=@earlier.size {
+    step = @step(steps_back)
+    if step.tick <= tick {
+      return vectors.normalized(vectors.pairwise(@predicted(step, tick), later))
+    }
+
+    previous_tick = try @tick_of(steps_back + 1)
+    gap = step.tick - max(previous_tick, tick)
+    later = @chain.backward(vectors.pairwise(later, step.evidence), gap)
+  }
+
+  none
+}
+
+fn Filter.step(self, steps_back: Size) -> read Step {
+  require steps_back <= @earlier.size
+
+  if steps_back == 0 { @latest } else { @earlier[@earlier.size - steps_back] }
+}
 
 // Returns the weights at a tick, if nothing was observed between the step and then.
 fn Filter.predicted(self, step: Step, tick: Tick) -> Vector {

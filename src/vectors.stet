@@ -1,11 +1,13 @@
 // Lists of weights, with one for each state, and square matrices of them.
 
-import ./weight { Weight }
+import ./weight { Weight, one }
 
 pub type Vector = List<Weight>
 pub type Matrix = List<Vector>
 
 pub fn zeros(size: Size) -> Vector { List.filled(size, Weight.zero) }
+
+pub fn ones(size: Size) -> Vector { List.filled(size, one) }
 
 pub fn has_positive(weights: [Weight]) -> Bool { weights.any(weight => weight is :positive(_)) }
 
@@ -39,6 +41,14 @@ pub fn product(weights: [Weight], matrix: [Vector]) -> Vector {
     if weights[from] is :positive(_) { add_multiple(edit sum, weights[from], row) }
   }
 
+  sum
+}
+
+pub fn dot(a: [Weight], b: [Weight]) -> Weight {
+  require a.size == b.size
+
+  var sum = Weight.zero
+  for state in 0..a.size { sum = sum.plus(a[state].times(b[state])) }
   sum
 }
 
