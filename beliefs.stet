@@ -83,6 +83,10 @@ pub fn Tracker.revised_at(self, tick: Int) -> Estimate<State>? {
   @estimate(tick, try @filter.revised(tick))
 }
 
+// Returns the ticks that are expected to have been spent in each state, from the starting tick up
+// to but not including the current one. Every observation so far counts, whatever the hindsight.
+pub fn Tracker.expected_ticks(self) -> Map<State, F64> { @by_state(@filter.expected_ticks()) }
+
 fn Tracker.estimate(self, tick: Int, beliefs: [Weight]) -> Estimate<State> {
   probabilities = @by_state(beliefs)
   Estimate { tick, state: confident_state(probabilities, @confidence), probabilities }

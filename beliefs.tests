@@ -200,3 +200,30 @@ test "hindsight reaches back the given number of steps, and no further" {
   expect pump.revised_at(20) == pump.revised(2) and pump.revised_at(50) == pump.current()
   expect pump.revised_at(each(19, 51, Int.min_value())) is none
 }
+
+test "the time in each state adds up each tick's probability" {
+  var pump = new_pump(Settings { start_tick: 100 })
+  expect pump.expected_ticks().values() == [0.0, 0.0, 0.0, 0.0]
+
+  pump.advance_to(103)
+  expect pump.expected_ticks().values() == [1.0 + 0.75 + 0.5625, 0.25 + 0.3125, 0.125, 0.0]
+}
+
+test "over the longest silence, a pump spends its mean lifetime in each state" {
+  var pump = new_pump()
+  pump.advance_to(Int.max_value())
+  ticks = pump.expected_ticks()
+  expect ticks[:healthy].is_near(4.0, 1e-12) and ticks[:worn].is_near(2.0, 1e-12)
+  expect (ticks[:broken] / F64(Int.max_value())).is_near(1.0, 1e-12) and ticks[:spare] == 0.0
+}
+
+test "an observation revises the time spent long before it, even with no hindsight" {
+  var pump = new_pump(Settings { hindsight: 0 })
+  for tick in 1..1000 { expect pump.observe(tick, rattle) == :accepted }
+  expect pump.expected_ticks()[:healthy] < 2.0
+
+  // A pump that's healthy now has been healthy all along.
+  expect pump.observe(1000, state => only(state, :healthy)) == :accepted
+  expect (pump.expected_ticks()[:healthy] / 1000.0).is_near(1.0, 1e-12)
+  expect pump.expected_ticks().values()[1..] == [0.0, 0.0, 0.0]
+}

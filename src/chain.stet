@@ -3,14 +3,29 @@
 import ./vectors { Matrix, Vector }
 import ./weight { Weight }
 
-// What happens in a number of ticks. chances[from][to] is the chance of ending in `to`.
-type Leap { ticks: Int, chances: Matrix } where ticks >= 1
+// What happens in a number of ticks.
+type Leap {
+  ticks: Int,
+  // chances[from][to] is the chance of ending in `to`.
+  chances: Matrix,
+  // time[state][from][to] is that chance, times the ticks that such a path is expected to spend in
+  // `state`. It's kept apart for each `to` so that a later observation can weigh the paths.
+  time: List<Matrix>,
+} where ticks >= 1
 
 // The leaps are of 1, 2, 4 and so on ticks.
 pub type Chain { leaps: List<Leap> } where leaps.size >= 1
 
 // Takes the chances for one tick, with a row for each state that a tick can start in.
-pub fn Chain.new(take chances: Matrix) -> Chain { Chain { leaps: [Leap { ticks: 1, chances }] } }
+pub fn Chain.new(take chances: Matrix) -> Chain {
+  // A tick is spent in the state that it starts in.
+  size = chances.size
+  time = List.filled_by(size, state => {
+    List.filled_by(size, from => if from == state { chances[from] } else { vectors.zeros(size) })
+  })
+
+  Chain { leaps: [Leap { ticks: 1, chances, time }] }
+}
 
 // Adds the leaps that make a gap of this size quick to cross. A gap that wasn't prepared for takes
 // more leaps, and gets the same answer.
@@ -21,7 +36,20 @@ pub fn Chain.prepare(edit self, gap: Int) {
 fn Leap.doubled(self) -> Leap {
   // Without normalizing, the rounding error in a row's total would double with each leap.
   chances = @chances.map(row => vectors.normalized(vectors.product(row, @chances)))
-  Leap { ticks: @ticks * 2, chances }
+  size = chances.size
+  time = List.filled_by(size, state => {
+    List.filled_by(size, from => @time_after(state, @chances[from], @time[state][from]))
+  })
+
+  Leap { ticks: @ticks * 2, chances, time }
+}
+
+// Adds this leap's time in a state to the time that was spent there before it. Like the weights,
+// `before` and the result are split by the state that the paths have reached.
+fn Leap.time_after(self, state: Size, weights: [Weight], before: [Weight]) -> Vector {
+  var time = vectors.product(before, @chances)
+  vectors.add_product(edit time, weights, @time[state])
+  time
 }
 
 // Returns the position of the longest leap that fits in a gap.
@@ -45,6 +73,22 @@ pub fn Chain.forward(self, weights: [Weight], gap: Int) -> Vector {
   }
 
   carried
+}
+
+// Returns the time spent in each state by the end of a gap, given the weights and the time at its
+// start. time[state][reached] is the share of that time from the paths that have reached `reached`.
+pub fn Chain.forward_time(self, weights: [Weight], time: [Vector], gap: Int) -> Matrix {
+  require gap >= 0
+
+  var carried = copy weights, spent = copy time, left = gap
+  while left > 0 {
+    leap = @leaps[@longest_within(left)]
+    for state in 0..spent.size { spent[state] = leap.time_after(state, carried, spent[state]) }
+    carried = vectors.product(carried, leap.chances)
+    left -= leap.ticks
+  }
+
+  spent
 }
 
 // Takes the likelihood of some evidence given each state after a gap, and returns its likelihood

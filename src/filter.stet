@@ -41,12 +41,17 @@ pub type Filter {
   // The steps before the latest, oldest first. At most `hindsight` of them are kept.
   earlier: Deque<Step>,
   hindsight: Size,
+  // time[state][reached] is the expected ticks in `state` before the latest step, counting only the
+  // paths that are in `reached` at that step. This lets new evidence revise the whole past without
+  // its being kept.
+  time: Matrix,
   pub readonly now: Tick,
 } where latest.tick <= now
 
 pub fn Filter.new(take start: Vector, take chances: Matrix, tick: Tick, hindsight: Size) -> Filter {
+  time = List.filled(start.size, vectors.zeros(start.size))
   latest = Step { tick, evidence: vectors.ones(start.size), beliefs: start }
-  Filter { chain: Chain.new(chances), latest, earlier: Deque(), hindsight, now: tick }
+  Filter { chain: Chain.new(chances), latest, earlier: Deque(), hindsight, time, now: tick }
 }
 
 pub fn Filter.advance_to(edit self, tick: Int) fails Refusal {
@@ -65,6 +70,10 @@ pub fn Filter.observe(edit self, tick: Int, likelihoods: [F64]) -> Outcome fails
   joint = vectors.pairwise(@predicted(@latest, tick), evidence)
   if not vectors.has_positive(joint) { return :impossible }
 
+  // Each path's time is weighed and normalized just as its probability is.
+  total = vectors.total(joint)
+  factors = evidence.map(weight => weight.divided_by(total))
+  @time = @time_until(tick).map(row => vectors.pairwise(row, factors))
   @record(Step { tick, evidence, beliefs: vectors.normalized(joint) })
   :accepted
 }
@@ -85,6 +94,14 @@ fn Filter.record(edit self, take step: Step) {
 }
 
 pub fn Filter.current(self) -> Vector { vectors.normalized(@predicted(@latest, @now)) }
+
+pub fn Filter.expected_ticks(self) -> Vector { @time_until(@now).map(row => vectors.total(row)) }
+
+fn Filter.time_until(self, tick: Tick) -> Matrix {
+  require @latest.tick <= tick
+
+  @chain.forward_time(@latest.beliefs, @time, tick - @latest.tick)
+}
 
 // Returns the tick of the step that's this many before the latest, if it's still kept.
 pub fn Filter.tick_of(self, steps_back: Int) -> Int? {

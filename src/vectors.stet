@@ -34,14 +34,17 @@ pub fn pairwise(a: [Weight], b: [Weight]) -> Vector {
 
 // Multiplies a row vector by a matrix.
 pub fn product(weights: [Weight], matrix: [Vector]) -> Vector {
+  var sum = zeros(weights.size)
+  add_product(edit sum, weights, matrix)
+  sum
+}
+
+pub fn add_product(edit sum: [Weight], weights: [Weight], matrix: [Vector]) {
   require weights.size == matrix.size
 
-  var sum = zeros(weights.size)
   for from, row in matrix {
     if weights[from] is :positive(_) { add_multiple(edit sum, weights[from], row) }
   }
-
-  sum
 }
 
 pub fn dot(a: [Weight], b: [Weight]) -> Weight {
