@@ -23,6 +23,9 @@ pub data Settings {
   hindsight: Size = 8,
   // The tick that the starting weights describe.
   start_tick: Tick = 0,
+  // Whether `expected_ticks` can be called. It multiplies the time and memory that a tracker needs
+  // by about its number of states.
+  counts_time: Bool = true,
 }
 
 // What's believed about one tick.
@@ -36,7 +39,7 @@ pub data Estimate<State: Key> {
 
 pub type Tracker<State: Key + Copy + Owned> {
   states: List<State>,
-  confidence: Confidence,
+  pub readonly settings: Settings,
   filter: Filter,
 }
 
@@ -49,10 +52,11 @@ pub fn Tracker.new<State: Key + Copy + Owned + Shown>(
   settings: Settings = Settings {},
 ) -> Tracker<State> fails ModelError {
   checked = Model<State>.new(states, changes)
+  Settings { start_tick, hindsight, counts_time, .. } = settings
   Tracker {
     states: checked.states,
-    confidence: settings.confidence,
-    filter: Filter.new(checked.start, checked.chances, settings.start_tick, settings.hindsight),
+    settings,
+    filter: Filter.new(checked.start, checked.chances, start_tick, hindsight, counts_time),
   }
 }
 
@@ -85,11 +89,15 @@ pub fn Tracker.revised_at(self, tick: Int) -> Estimate<State>? {
 
 // Returns the ticks that are expected to have been spent in each state, from the starting tick up
 // to but not including the current one. Every observation so far counts, whatever the hindsight.
-pub fn Tracker.expected_ticks(self) -> Map<State, F64> { @by_state(@filter.expected_ticks()) }
+pub fn Tracker.expected_ticks(self) -> Map<State, F64> {
+  require @settings.counts_time
+
+  @by_state(@filter.expected_ticks())
+}
 
 fn Tracker.estimate(self, tick: Int, beliefs: [Weight]) -> Estimate<State> {
   probabilities = @by_state(beliefs)
-  Estimate { tick, state: confident_state(probabilities, @confidence), probabilities }
+  Estimate { tick, state: confident_state(probabilities, @settings.confidence), probabilities }
 }
 
 fn confident_state<State: Key + Copy>(probabilities: Map<State, F64>, confidence: F64) -> State? {

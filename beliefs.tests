@@ -227,3 +227,21 @@ test "an observation revises the time spent long before it, even with no hindsig
   expect (pump.expected_ticks()[:healthy] / 1000.0).is_near(1.0, 1e-12)
   expect pump.expected_ticks().values()[1..] == [0.0, 0.0, 0.0]
 }
+
+test "a tracker that doesn't count time has the same beliefs" {
+  var counting = new_pump(), light = new_pump(Settings { counts_time: false })
+  for tick in [3, 4, 40] {
+    expect light.observe(tick, rattle) == counting.observe(tick, rattle)
+  }
+
+  expect light.current() == counting.current() and light.revised(2) == counting.revised(2)
+}
+
+test "a thousand states can be tracked if time isn't counted" {
+  states = List.filled_by(1000, place => (Int(place), if place == 0 { 1.0 } else { 0.0 }))
+  changes =
+    List.filled_by(1000, place => Change<Int> { from: place, to: (place + 1) % 1000, chance: 1.0 })
+  var ring = Tracker<Int>.new(states, changes, Settings { counts_time: false })
+  expect ring.observe(7, _ => 0.5) == :accepted
+  expect ring.current().state == 7
+}

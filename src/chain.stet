@@ -9,7 +9,8 @@ type Leap {
   // chances[from][to] is the chance of ending in `to`.
   chances: Matrix,
   // time[state][from][to] is that chance, times the ticks that such a path is expected to spend in
-  // `state`. It's kept apart for each `to` so that a later observation can weigh the paths.
+  // `state`. It's kept apart for each `to` so that a later observation can weigh the paths. It's
+  // empty if time isn't being counted.
   time: List<Matrix>,
 } where ticks >= 1
 
@@ -17,10 +18,10 @@ type Leap {
 pub type Chain { leaps: List<Leap> } where leaps.size >= 1
 
 // Takes the chances for one tick, with a row for each state that a tick can start in.
-pub fn Chain.new(take chances: Matrix) -> Chain {
+pub fn Chain.new(take chances: Matrix, counts_time: Bool) -> Chain {
   // A tick is spent in the state that it starts in.
   size = chances.size
-  time = List.filled_by(size, state => {
+  time = List.filled_by(if counts_time { size } else { 0 }, state => {
     List.filled_by(size, from => if from == state { chances[from] } else { vectors.zeros(size) })
   })
 
@@ -36,9 +37,8 @@ pub fn Chain.prepare(edit self, gap: Int) {
 fn Leap.doubled(self) -> Leap {
   // Without normalizing, the rounding error in a row's total would double with each leap.
   chances = @chances.map(row => vectors.normalized(vectors.product(row, @chances)))
-  size = chances.size
-  time = List.filled_by(size, state => {
-    List.filled_by(size, from => @time_after(state, @chances[from], @time[state][from]))
+  time = List.filled_by(@time.size, state => {
+    List.filled_by(chances.size, from => @time_after(state, @chances[from], @time[state][from]))
   })
 
   Leap { ticks: @ticks * 2, chances, time }

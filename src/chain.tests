@@ -1,6 +1,6 @@
 fn weights_of(numbers: [F64]) -> Vector { numbers.map(number => Weight.of(number)) }
 
-fn chain_of(rows: [List<F64>]) -> Chain { Chain.new(rows.map(row => weights_of(row))) }
+fn chain_of(rows: [List<F64>]) -> Chain { Chain.new(rows.map(row => weights_of(row)), false) }
 
 fn after(rows: [List<F64>], start: [F64], gap: Int) -> List<F64> {
   var chain = chain_of(rows)

@@ -43,15 +43,28 @@ pub type Filter {
   hindsight: Size,
   // time[state][reached] is the expected ticks in `state` before the latest step, counting only the
   // paths that are in `reached` at that step. This lets new evidence revise the whole past without
-  // its being kept.
+  // its being kept. It's empty if time isn't being counted.
   time: Matrix,
   pub readonly now: Tick,
 } where latest.tick <= now
 
-pub fn Filter.new(take start: Vector, take chances: Matrix, tick: Tick, hindsight: Size) -> Filter {
-  time = List.filled(start.size, vectors.zeros(start.size))
+pub fn Filter.new(
+  take start: Vector,
+  take chances: Matrix,
+  tick: Tick,
+  hindsight: Size,
+  counts_time: Bool,
+) -> Filter {
+  time = List.filled(if counts_time { start.size } else { 0 }, vectors.zeros(start.size))
   latest = Step { tick, evidence: vectors.ones(start.size), beliefs: start }
-  Filter { chain: Chain.new(chances), latest, earlier: Deque(), hindsight, time, now: tick }
+  Filter {
+    chain: Chain.new(chances, counts_time),
+    latest,
+    earlier: Deque(),
+    hindsight,
+    time,
+    now: tick,
+  }
 }
 
 pub fn Filter.advance_to(edit self, tick: Int) fails Refusal {
