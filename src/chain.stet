@@ -1,6 +1,7 @@
 // Carries beliefs across a gap of silent ticks, in time that grows with the logarithm of the gap.
 
-import ./vectors { Matrix, Vector }
+import ./paths { are_reached, can_reach, has_path, paths_join, spans }
+import ./vectors { Matrix, Vector, has_weight, links }
 import ./weight { Weight }
 
 // What happens in a number of ticks.
@@ -15,26 +16,53 @@ type Leap {
 } where ticks >= 1
 
 // The leaps are of 1, 2, 4 and so on ticks.
-pub type Chain { leaps: List<Leap> } where leaps.size >= 1
+pub type Chain { pub readonly chances: Matrix, leaps: List<Leap> } where leaps.size >= 1
+  claim @leaps[0].ticks == 1
+  claim every leap in @leaps { spans(@chances, leap.chances, leap.ticks) }
 
 // Takes the chances for one tick, with a row for each state that a tick can start in.
 pub fn Chain.new(take chances: Matrix, counts_time: Bool) -> Chain {
+  require chances.all(row => row.size == chances.size)
+  claim identical(result.chances, old chances)
+
   // A tick is spent in the state that it starts in.
   size = chances.size
   time = List.filled_by(if counts_time { size } else { 0 }, state => {
     List.filled_by(size, from => if from == state { chances[from] } else { vectors.zeros(size) })
   })
 
-  Chain { leaps: [Leap { ticks: 1, chances, time }] }
+  Chain { chances, leaps: [Leap { ticks: 1, chances, time }] }
 }
 
 // Adds the leaps that make a gap of this size quick to cross. A gap that wasn't prepared for takes
 // more leaps, and gets the same answer.
 pub fn Chain.prepare(edit self, gap: Int) {
-  while @leaps[@leaps.size - 1].ticks <= gap / 2 { @leaps.push(@leaps[@leaps.size - 1].doubled()) }
+  claim identical(@chances, old @chances)
+
+  while @leaps[@leaps.size - 1].ticks <= gap / 2 {
+    longest = @leaps[@leaps.size - 1]
+    next = longest.doubled()
+    prove every from in 0..@chances.size {
+      every to in 0..@chances.size {
+        links(next.chances, from, to) == has_path(@chances, from, to, next.ticks)
+      }
+    } by {
+      paths_join(@chances, from, to, longest.ticks, longest.ticks)
+    }
+
+    @leaps.push(next)
+  }
 }
 
 fn Leap.doubled(self) -> Leap {
+  claim result.ticks == @ticks * 2 and result.chances.size == @chances.size
+  claim every from in 0..@chances.size {
+    result.chances[from].size == @chances.size and every to in 0..@chances.size {
+      links(result.chances, from, to)
+        == any via in 0..@chances.size { links(@chances, from, via) and links(@chances, via, to) }
+    }
+  }
+
   // Without normalizing, the rounding error in a row's total would double with each leap.
   chances = @chances.map(row => vectors.normalized(vectors.product(row, @chances)))
   time = List.filled_by(@time.size, state => {
@@ -55,6 +83,7 @@ fn Leap.time_after(self, state: Size, weights: [Weight], before: [Weight]) -> Ve
 // Returns the position of the longest leap that fits in a gap.
 fn Chain.longest_within(self, gap: Int) -> Size {
   require gap >= 1
+  claim result < @leaps.size and @leaps[result].ticks <= gap
 
   var level = 0
   while level + 1 < @leaps.size and @leaps[level + 1].ticks <= gap { level += 1 }
@@ -63,11 +92,24 @@ fn Chain.longest_within(self, gap: Int) -> Size {
 
 // Returns the weight of each state after a gap, given the weights before it.
 pub fn Chain.forward(self, weights: [Weight], gap: Int) -> Vector {
-  require gap >= 0
+  require gap >= 0, weights.size == @chances.size
+  claim are_reached(@chances, weights, result, gap)
 
   var carried = copy weights, left = gap
   while left > 0 {
+    invariant 0 <= left <= gap and are_reached(@chances, weights, carried, gap - left)
+
     leap = @leaps[@longest_within(left)]
+    prove every from in 0..@chances.size {
+      every to in 0..@chances.size {
+        has_path(@chances, from, to, gap - left + leap.ticks) == any via in 0..@chances.size {
+          has_path(@chances, from, via, gap - left) and has_path(@chances, via, to, leap.ticks)
+        }
+      }
+    } by {
+      paths_join(@chances, from, to, gap - left, leap.ticks)
+    }
+
     carried = vectors.product(carried, leap.chances)
     left -= leap.ticks
   }

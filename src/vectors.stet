@@ -9,7 +9,7 @@ pub fn zeros(size: Size) -> Vector { List.filled(size, Weight.zero) }
 
 pub fn ones(size: Size) -> Vector { List.filled(size, one) }
 
-pub fn has_positive(weights: [Weight]) -> Bool { weights.any(weight => weight is :positive(_)) }
+pub fn has_positive(weights: [Weight]) -> Bool { weights.any(weight => weight.is_positive()) }
 
 pub fn total(weights: [Weight]) -> Weight {
   var sum = Weight.zero
@@ -20,6 +20,10 @@ pub fn total(weights: [Weight]) -> Weight {
 // Scales the weights so that they add up to 1.
 pub fn normalized(weights: [Weight]) -> Vector {
   require has_positive(weights)
+  claim result.size == weights.size
+  claim every state in 0..weights.size {
+    result[state].is_positive() == weights[state].is_positive()
+  }
 
   sum = total(weights)
   weights.map(weight => weight.divided_by(sum))
@@ -28,12 +32,21 @@ pub fn normalized(weights: [Weight]) -> Vector {
 // Multiplies each state's two weights.
 pub fn pairwise(a: [Weight], b: [Weight]) -> Vector {
   require a.size == b.size
+  claim result.size == a.size
+  claim every state in 0..a.size {
+    result[state].is_positive() == (a[state].is_positive() and b[state].is_positive())
+  }
 
   List.filled_by(a.size, state => a[state].times(b[state]))
 }
 
 // Multiplies a row vector by a matrix.
 pub fn product(weights: [Weight], matrix: [Vector]) -> Vector {
+  claim result.size == weights.size
+  claim every to in 0..result.size {
+    result[to].is_positive() == leads_to(weights, matrix, to, weights.size)
+  }
+
   var sum = zeros(weights.size)
   add_product(edit sum, weights, matrix)
   sum
@@ -41,9 +54,18 @@ pub fn product(weights: [Weight], matrix: [Vector]) -> Vector {
 
 pub fn add_product(edit sum: [Weight], weights: [Weight], matrix: [Vector]) {
   require weights.size == matrix.size
+  claim sum.size == old sum.size
+  claim every to in 0..sum.size {
+    sum[to].is_positive()
+      == ((old sum)[to].is_positive() or leads_to(weights, matrix, to, weights.size))
+  }
 
   for from, row in matrix {
-    if weights[from] is :positive(_) { add_multiple(edit sum, weights[from], row) }
+    invariant every to in 0..sum.size {
+      sum[to].is_positive() == ((old sum)[to].is_positive() or leads_to(weights, matrix, to, from))
+    }
+
+    if weights[from].is_positive() { add_multiple(edit sum, weights[from], row) }
   }
 }
 
@@ -57,6 +79,25 @@ pub fn dot(a: [Weight], b: [Weight]) -> Weight {
 
 fn add_multiple(edit sum: [Weight], factor: Weight, row: [Weight]) {
   require sum.size == row.size
+  claim every to in 0..sum.size {
+    sum[to].is_positive()
+      == ((old sum)[to].is_positive() or (factor.is_positive() and row[to].is_positive()))
+  }
 
   for to in 0..sum.size { sum[to] = sum[to].plus(factor.times(row[to])) }
+}
+
+// The claims are written in terms of these. A position that's out of range counts as zero.
+
+pub spec fn has_weight(weights: [Weight], state: Int) -> Bool {
+  0 <= state < weights.size and weights[state] is :positive(_)
+}
+
+pub spec fn links(matrix: [Vector], from: Int, to: Int) -> Bool {
+  0 <= from < matrix.size and has_weight(matrix[from], to)
+}
+
+// Whether one of the first `count` states has some weight, and a link to `to`.
+pub spec fn leads_to(weights: [Weight], matrix: [Vector], to: Int, count: Int) -> Bool {
+  any from in 0..count { has_weight(weights, from) and links(matrix, from, to) }
 }

@@ -23,6 +23,7 @@ pub fn is_weight(number: F64) -> Bool { 0.0 <= number <= F64.max_value() }
 
 pub fn Weight.of(number: F64) -> Weight {
   require is_weight(number)
+  claim result.is_positive() == (number > 0.0)
 
   if number == 0.0 { return :zero }
   (fraction, exponent) = number.frexp()
@@ -30,8 +31,12 @@ pub fn Weight.of(number: F64) -> Weight {
   :positive(Magnitude { fraction: fraction.ldexp(exponent - scale * radix_bits), scale })
 }
 
+pub fn Weight.is_positive(self) -> Bool { self is :positive(_) }
+
 // A positive weight that's too small for an F64 is rounded up, so that 0 always means impossible.
 pub fn Weight.to_float(self) -> F64 {
+  claim (result != 0.0) == @is_positive()
+
   :positive(size) = self else return 0.0
 
   // Any scale beyond these is as far outside an F64's range as they are.
@@ -40,19 +45,24 @@ pub fn Weight.to_float(self) -> F64 {
 }
 
 pub inline fn Weight.plus(self, other: Weight) -> Weight {
+  claim result.is_positive() == (@is_positive() or other.is_positive())
+
   :positive(a) = self else return other
   :positive(b) = other else return self
   :positive(if a.scale >= b.scale { add_smaller(a, b) } else { add_smaller(b, a) })
 }
 
 pub inline fn Weight.times(self, other: Weight) -> Weight {
+  claim result.is_positive() == (@is_positive() and other.is_positive())
+
   :positive(a) = self else return :zero
   :positive(b) = other else return :zero
   :positive(rescaled(a.fraction * b.fraction, a.scale + b.scale))
 }
 
 pub fn Weight.divided_by(self, other: Weight) -> Weight {
-  require other is :positive(_)
+  require other.is_positive()
+  claim result.is_positive() == @is_positive()
 
   :positive(a) = self else return :zero
   :positive(b) = other else never

@@ -1,0 +1,56 @@
+// What it means for a state to be reachable, in terms of single ticks. This is only for the proofs.
+
+import ./vectors { Vector, has_weight, links }
+import ./weight { Weight }
+
+// Whether `to` can be reached in exactly this many ticks from a state that has some weight, with
+// each tick making a change whose chance isn't zero.
+pub spec fn can_reach(chances: [Vector], weights: [Weight], to: Int, ticks: Int) -> Bool {
+  any from in 0..chances.size {
+    has_weight(weights, from) and has_path(chances, from, to, ticks)
+  }
+}
+
+pub spec fn has_path(chances: [Vector], from: Int, to: Int, ticks: Int) -> Bool {
+  decreases ticks
+
+  if ticks <= 0 { return from == to }
+  any via in 0..chances.size {
+    has_path(chances, from, via, ticks - 1) and links(chances, via, to)
+  }
+}
+
+// A path can be cut in two at any tick, and two paths that meet can be joined.
+pub proof fn paths_join(chances: [Vector], from: Int, to: Int, first: Int, second: Int) {
+  require first >= 0, second >= 0, 0 <= to < chances.size
+  decreases second
+  claim has_path(chances, from, to, first + second) == any via in 0..chances.size {
+    has_path(chances, from, via, first) and has_path(chances, via, to, second)
+  }
+
+  if second > 0 {
+    prove every last in 0..chances.size {
+      has_path(chances, from, last, first + second - 1) == any via in 0..chances.size {
+        has_path(chances, from, via, first) and has_path(chances, via, last, second - 1)
+      }
+    } by {
+      paths_join(chances, from, last, first, second - 1)
+    }
+  }
+}
+
+// Whether the states that have some weight in `after` are just those that can be reached.
+pub spec fn are_reached(chances: [Vector], before: [Weight], after: [Weight], ticks: Int) -> Bool {
+  after.size == chances.size and every to in 0..chances.size {
+    has_weight(after, to) == can_reach(chances, before, to, ticks)
+  }
+}
+
+// Whether a matrix links just those pairs of states that have a path of this many ticks.
+pub spec fn spans(chances: [Vector], matrix: [Vector], ticks: Int) -> Bool {
+  matrix.size == chances.size and every from in 0..chances.size {
+    matrix[from].size == chances.size and every to in 0..chances.size {
+      links(matrix, from, to) == has_path(chances, from, to, ticks)
+    }
+  }
+}
