@@ -2,7 +2,8 @@
 // positions.
 
 import ./chain { Chain }
-import ./vectors { Matrix, Vector }
+import ./paths { are_reached, can_reach, only_reached, reach_continues }
+import ./vectors { Matrix, Vector, has_weight }
 import ./weight { Weight, is_weight }
 
 pub type Tick = Int where it >= 0
@@ -37,6 +38,8 @@ type Step {
 // don't depend, even in their rounding, on how often the time was advanced.
 pub type Filter {
   chain: Chain,
+  // Only the claims read this. It is stored so that tests can still compare whole filters.
+  first: Step,
   latest: Step,
   // The steps before the latest, oldest first. At most `hindsight` of them are kept.
   earlier: Deque<Step>,
@@ -47,6 +50,8 @@ pub type Filter {
   time: Matrix,
   pub readonly now: Tick,
 } where latest.tick <= now
+  claim follows(@chain.chances, @first, @latest)
+  claim every step in @earlier { follows(@chain.chances, @first, step) }
 
 pub fn Filter.new(
   take start: Vector,
@@ -55,10 +60,14 @@ pub fn Filter.new(
   hindsight: Size,
   counts_time: Bool,
 ) -> Filter {
+  require chances.size == start.size, chances.all(row => row.size == chances.size)
+  claim result.starts_with(old start, old chances, tick) and result.now == tick
+
   time = List.filled(if counts_time { start.size } else { 0 }, vectors.zeros(start.size))
   latest = Step { tick, evidence: vectors.ones(start.size), beliefs: start }
   Filter {
     chain: Chain.new(chances, counts_time),
+    first: latest,
     latest,
     earlier: Deque(),
     hindsight,
@@ -68,11 +77,33 @@ pub fn Filter.new(
 }
 
 pub fn Filter.advance_to(edit self, tick: Int) fails Refusal {
+  claim fails == (tick < old @now)
+  claim if fails { identical(self, old self) } else { @now == tick and @knows_same_as(old self) }
+
   if tick < @now { fail :too_early(@now) }
   @reach(tick)
 }
 
 pub fn Filter.observe(edit self, tick: Int, likelihoods: [F64]) -> Outcome fails Refusal {
+  require likelihoods.size == @latest.beliefs.size
+  claim fails
+    == (tick < (old self).latest_tick() or likelihoods.any(number => not is_weight(number)))
+  claim if fails { identical(self, old self) } else { @now == max(old @now, tick) }
+  claim @has_same_model_as(old self)
+  claim if succeeds {
+    (result == :accepted) == any state in 0..@size() {
+      (old self).is_plausible(state, tick) and likelihoods[state] > 0.0
+    }
+  }
+
+  claim if succeeds and result == :impossible { @knows_same_as(old self) }
+  claim if succeeds and result == :accepted {
+    @latest_tick() == tick and every state in 0..@size() {
+      @is_plausible(state, tick)
+        == ((old self).is_plausible(state, tick) and likelihoods[state] > 0.0)
+    }
+  }
+
   if tick < @latest.tick { fail :too_early(@latest.tick) }
   if likelihoods.find_where(number => not is_weight(number)) is some(at) {
     fail :bad_likelihood(at)
@@ -97,6 +128,8 @@ fn Filter.reach(edit self, tick: Tick) {
 }
 
 fn Filter.record(edit self, take step: Step) {
+  proved require follows(@chain.chances, @first, step)
+
   if step.tick == @latest.tick {
     @latest = Step { ..step, evidence: vectors.pairwise(@latest.evidence, step.evidence) }
     return
@@ -106,7 +139,15 @@ fn Filter.record(edit self, take step: Step) {
   if @earlier.size > @hindsight { @earlier.pop_front() }
 }
 
-pub fn Filter.current(self) -> Vector { vectors.normalized(@predicted(@latest, @now)) }
+pub fn Filter.current(self) -> Vector {
+  claim result.size == @size()
+  claim every state in 0..@size() { has_weight(result, state) == @is_plausible(state, @now) }
+  claim every state in 0..@size() {
+    if has_weight(result, state) { @is_reachable(state, @now) }
+  }
+
+  vectors.normalized(@predicted(@latest, @now))
+}
 
 pub fn Filter.expected_ticks(self) -> Vector { @time_until(@now).map(row => vectors.total(row)) }
 
@@ -124,6 +165,12 @@ pub fn Filter.tick_of(self, steps_back: Int) -> Int? {
 // Returns the probabilities at a tick, given what was observed both before it and since. Returns
 // none unless the tick is between the oldest step that's kept and now.
 pub fn Filter.revised(self, tick: Int) -> Vector? {
+  claim if result is some(beliefs) {
+    beliefs.size == @size() and every state in 0..@size() {
+      if has_weight(beliefs, state) { @is_reachable(state, tick) }
+    }
+  }
+
   if tick > @now { return none }
 
   // The likelihood of all that was observed after this step's tick, given each state at that tick.
@@ -152,6 +199,58 @@ fn Filter.step(self, steps_back: Size) -> read Step {
 // Returns the weights at a tick, if nothing was observed between the step and then.
 fn Filter.predicted(self, step: Step, tick: Tick) -> Vector {
   require step.tick <= tick
+  proved require follows(@chain.chances, @first, step)
+  claim are_reached(@chain.chances, step.beliefs, result, tick - step.tick)
+  claim only_reached(@chain.chances, @first.beliefs, result, tick - @first.tick)
 
+  proof reach_continues(
+    @chain.chances,
+    @first.beliefs,
+    step.beliefs,
+    step.tick - @first.tick,
+    tick - step.tick,
+  )
   @chain.forward(step.beliefs, tick - step.tick)
+}
+
+// The claims are written in terms of these.
+
+spec fn follows(chances: [Vector], first: Step, step: Step) -> Bool {
+  first.tick <= step.tick
+    and only_reached(chances, first.beliefs, step.beliefs, step.tick - first.tick)
+}
+
+pub spec fn Filter.size(self) -> Int { @chain.chances.size }
+
+pub spec fn Filter.latest_tick(self) -> Int { @latest.tick }
+
+// Whether a state can be reached from the start at this tick, leaving observations aside.
+pub spec fn Filter.is_reachable(self, state: Int, tick: Int) -> Bool {
+  can_reach(@chain.chances, @first.beliefs, state, tick - @first.tick)
+}
+
+// Whether it can be reached at this tick from a state that the latest step left possible.
+pub spec fn Filter.is_plausible(self, state: Int, tick: Int) -> Bool {
+  can_reach(@chain.chances, @latest.beliefs, state, tick - @latest.tick)
+}
+
+pub spec fn Filter.starts_with(self, start: [Weight], chances: [Vector], tick: Int) -> Bool {
+  identical(@chain.chances, chances)
+    and identical(@first, @latest)
+    and identical(@first.beliefs, start)
+    and @first.tick == tick
+}
+
+pub spec fn Filter.has_same_model_as(self, other: Filter) -> Bool {
+  identical(@chain.chances, other.chain.chances)
+    and identical(@first, other.first)
+    and @hindsight == other.hindsight
+}
+
+// Whether they differ at most in the current tick, and in the leaps that they've prepared.
+pub spec fn Filter.knows_same_as(self, other: Filter) -> Bool {
+  @has_same_model_as(other)
+    and identical(@latest, other.latest)
+    and identical(@earlier, other.earlier)
+    and identical(@time, other.time)
 }

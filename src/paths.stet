@@ -54,3 +54,34 @@ pub spec fn spans(chances: [Vector], matrix: [Vector], ticks: Int) -> Bool {
     }
   }
 }
+
+// What can be reached from states that could themselves be reached, can be reached from the start.
+pub proof fn reach_continues(
+  chances: [Vector],
+  start: [Weight],
+  middle: [Weight],
+  first: Int,
+  second: Int,
+) {
+  require first >= 0, second >= 0, only_reached(chances, start, middle, first)
+  claim every to in 0..chances.size {
+    if can_reach(chances, middle, to, second) { can_reach(chances, start, to, first + second) }
+  }
+
+  prove every from in 0..chances.size {
+    every to in 0..chances.size {
+      has_path(chances, from, to, first + second) == any via in 0..chances.size {
+        has_path(chances, from, via, first) and has_path(chances, via, to, second)
+      }
+    }
+  } by {
+    paths_join(chances, from, to, first, second)
+  }
+}
+
+// Whether every state that has some weight in `after` can be reached.
+pub spec fn only_reached(chances: [Vector], before: [Weight], after: [Weight], ticks: Int) -> Bool {
+  after.size == chances.size and every to in 0..chances.size {
+    if has_weight(after, to) { can_reach(chances, before, to, ticks) }
+  }
+}
