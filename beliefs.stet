@@ -3,8 +3,8 @@
 pub module
 
 import ./src/filter { Filter }
-import ./src/model { Model }
-import ./src/weight { Weight }
+import ./src/model { Model, are_distinct, is_row_for }
+import ./src/weight { Weight, is_weight }
 
 pub type Tick = filter.Tick
 pub type Change<State> = model.Change<State>
@@ -42,6 +42,7 @@ pub type Tracker<State: Key + Copy + Owned> {
   pub readonly settings: Settings,
   filter: Filter,
 }
+  claim @states.size == @filter.size() and are_distinct(@states)
 
 // Takes each state with its starting weight, and the chances of changing in one tick. Only the
 // weights' ratios matter. A change that isn't listed never happens, and whatever a state's changes
@@ -51,6 +52,21 @@ pub fn Tracker.new<State: Key + Copy + Owned + Shown>(
   changes: [Change<State>],
   settings: Settings = Settings {},
 ) -> Tracker<State> fails ModelError {
+  claim if succeeds {
+    identical(result.settings, settings)
+      and result.states == states.map(pair => pair.0)
+      and result.filter.now == settings.start_tick
+      and result.filter.latest_tick() == settings.start_tick
+  }
+
+  claim if succeeds {
+    every at, pair in states {
+      result.filter.is_reachable(at, settings.start_tick) == (pair.1 > 0.0)
+        and result.filter.is_plausible(at, settings.start_tick) == (pair.1 > 0.0)
+        and is_row_for(pair.0, result.filter.chances_from(at), result.states, changes)
+    }
+  }
+
   checked = Model<State>.new(states, changes)
   Settings { start_tick, hindsight, counts_time, .. } = settings
   Tracker {
@@ -66,24 +82,65 @@ pub fn Tracker.new<State: Key + Copy + Owned + Shown>(
 // The tick can't be before that of the last accepted observation. It can be before the current one.
 pub fn Tracker.observe(edit self, tick: Int, likelihood_in: fn(State) -> F64) -> Outcome
     fails Refusal {
+  spec before = (old self).filter
+
+  claim fails
+    == (tick < before.latest_tick() or any state in @states { not is_weight(likelihood_in(state)) })
+  claim if fails { identical(self, old self) } else { @filter.now == max(before.now, tick) }
+  claim identical(self, Tracker { ..old self, filter: @filter })
+    and @filter.has_same_model_as(before)
+  claim if succeeds {
+    (result == :accepted)
+      == any at, state in @states { before.is_plausible(at, tick) and likelihood_in(state) > 0.0 }
+  }
+
+  claim if succeeds and result == :impossible { @filter.knows_same_as(before) }
+  claim if succeeds and result == :accepted {
+    @filter.latest_tick() == tick and every at, state in @states {
+      @filter.is_plausible(at, tick)
+        == (before.is_plausible(at, tick) and likelihood_in(state) > 0.0)
+    }
+  }
+
   @filter.observe(tick, @states.map(likelihood_in))
 }
 
 // Lets time pass, with nothing observed.
-pub fn Tracker.advance_to(edit self, tick: Int) fails Refusal { @filter.advance_to(tick) }
+pub fn Tracker.advance_to(edit self, tick: Int) fails Refusal {
+  claim fails == (tick < old @filter.now)
+  claim identical(self, Tracker { ..old self, filter: @filter })
+  claim if fails {
+    identical(self, old self)
+  } else {
+    @filter.now == tick and @filter.knows_same_as(old @filter)
+  }
+
+  @filter.advance_to(tick)
+}
 
 // Returns the estimate for the latest tick that the tracker has been given.
-pub fn Tracker.current(self) -> Estimate<State> { @estimate(@filter.now, @filter.current()) }
+pub fn Tracker.current(self) -> Estimate<State> {
+  claim result.tick == @filter.now and @is_sound(result)
+  claim every at, state in @states {
+    (result.probabilities[state] != 0.0) == @filter.is_plausible(at, result.tick)
+  }
+
+  @estimate(@filter.now, @filter.current())
+}
 
 // Returns the estimate for an earlier step, in the light of all that has been observed since. The
 // latest step is 0 steps back. Returns none if there's no such step, or it's beyond the hindsight.
 pub fn Tracker.revised(self, steps_back: Int) -> Estimate<State>? {
+  claim if result is some(estimate) { @is_sound(estimate) }
+
   @revised_at(try @filter.tick_of(steps_back))
 }
 
 // Does the same for any tick, silent or not, from the oldest step within the hindsight up to the
 // current tick. Returns none for any other.
 pub fn Tracker.revised_at(self, tick: Int) -> Estimate<State>? {
+  claim if result is some(estimate) { estimate.tick == tick and @is_sound(estimate) }
+
   @estimate(tick, try @filter.revised(tick))
 }
 
@@ -101,6 +158,8 @@ fn Tracker.estimate(self, tick: Int, beliefs: [Weight]) -> Estimate<State> {
 }
 
 fn confident_state<State: Key + Copy>(probabilities: Map<State, F64>, confidence: F64) -> State? {
+  claim is_verdict(result, probabilities, confidence)
+
   for state, probability in probabilities {
     if probability > confidence
         and probabilities.all((other, rival) => other == state or rival < probability) {
@@ -112,7 +171,46 @@ fn confident_state<State: Key + Copy>(probabilities: Map<State, F64>, confidence
 }
 
 fn Tracker.by_state(self, weights: [Weight]) -> Map<State, F64> {
+  require weights.size == @states.size
+  claim every at, state in @states {
+    result.get(state) is some(number) and (number != 0.0) == weights[at].is_positive()
+  }
+
   var numbers = Map<State, F64>()
   for at, state in @states { numbers[state] = weights[at].to_float() }
   numbers
+}
+
+// The claims are written in terms of these.
+
+// Whether an estimate gives nothing to a state that can't be reached, and names the right state.
+spec fn Tracker.is_sound(self, estimate: Estimate<State>) -> Bool {
+  is_verdict(estimate.state, estimate.probabilities, @settings.confidence)
+    and every at, state in @states {
+      estimate.probabilities.get(state) is some(probability)
+        and (probability == 0.0 or @filter.is_reachable(at, estimate.tick))
+    }
+}
+
+// Whether a state is named just when it stands out.
+spec fn is_verdict<State: Key>(
+  named: State?,
+  probabilities: Map<State, F64>,
+  confidence: F64,
+) -> Bool {
+  if named is some(state) {
+    stands_out(state, probabilities, confidence)
+  } else {
+    every state, _ in probabilities { not stands_out(state, probabilities, confidence) }
+  }
+}
+
+spec fn stands_out<State: Key>(
+  state: State,
+  probabilities: Map<State, F64>,
+  confidence: F64,
+) -> Bool {
+  probabilities.get(state) is some(probability)
+    and probability > confidence
+    and every other, rival in probabilities { other == state or rival < probability }
 }

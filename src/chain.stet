@@ -40,6 +40,8 @@ pub fn Chain.prepare(edit self, gap: Int) {
   claim identical(@chances, old @chances)
 
   while @leaps[@leaps.size - 1].ticks <= gap / 2 {
+    decreases gap - @leaps[@leaps.size - 1].ticks
+
     longest = @leaps[@leaps.size - 1]
     next = longest.doubled()
     prove every from in 0..@chances.size {

@@ -222,6 +222,8 @@ spec fn follows(chances: [Vector], first: Step, step: Step) -> Bool {
 
 pub spec fn Filter.size(self) -> Int { @chain.chances.size }
 
+pub spec fn Filter.chances_from(self, state: Int) -> [Weight] { @chain.chances.get(state) else [] }
+
 pub spec fn Filter.latest_tick(self) -> Int { @latest.tick }
 
 // Whether a state can be reached from the start at this tick, leaving observations aside.

@@ -1,6 +1,6 @@
 // Checks the states and changes that a user declares, and turns them into weights.
 
-import ./vectors { Matrix, Vector }
+import ./vectors { Matrix, Vector, has_weight, links }
 import ./weight { Weight, is_weight }
 
 // Chances whose total is this close to 1 are taken to add up to 1. In floats, 0.7 + 0.2 + 0.1 falls
@@ -41,6 +41,21 @@ pub fn Model.new<State: Key + Copy + Owned + Shown>(
   starting_weights: [(State, F64)],
   changes: [Change<State>],
 ) -> Model<State> fails ModelError {
+  claim if succeeds {
+    result.states == starting_weights.map(pair => pair.0)
+      and are_distinct(result.states)
+      and result.start.size == result.states.size
+      and result.chances.size == result.states.size
+  }
+
+  claim if succeeds {
+    every at, pair in starting_weights { has_weight(result.start, at) == (pair.1 > 0.0) }
+  }
+
+  claim if succeeds {
+    every at, from in result.states { is_row_for(from, result.chances[at], result.states, changes) }
+  }
+
   var states = List<State>(), start = Vector()
   for (state, weight) in starting_weights {
     if states.has(state) { fail :repeated_state("{state}") }
@@ -64,8 +79,14 @@ fn chances_from<State: Key + Copy + Owned + Shown>(
   states: [State],
   changes: [Change<State>],
 ) -> Vector fails ModelError {
+  claim if succeeds { is_row_for(from, result, states, changes) }
+
   var chances = Map<State, F64>(), total = 0.0
-  for change in changes {
+  for at, change in changes {
+    invariant every to in states {
+      ((chances.get(to) else 0.0) > 0.0) == is_declared(from, to, changes[..at])
+    }
+
     if change.from != from { continue }
     if chances.has(change.to) { fail :repeated_change("{from}", "{change.to}") }
     if not (0.0 <= change.chance <= 1.0) { fail :bad_chance("{from}", "{change.to}") }
@@ -80,4 +101,30 @@ fn chances_from<State: Key + Copy + Owned + Shown>(
   }
 
   vectors.normalized(states.map(to => Weight.of(chances.get(to) else 0.0)))
+}
+
+// The claims are written in terms of these.
+
+pub spec fn are_distinct<State: Key>(states: [State]) -> Bool {
+  every i in 0..states.size {
+    every j in 0..i { states[i] != states[j] }
+  }
+}
+
+pub spec fn is_declared<State: Key>(from: State, to: State, changes: [Change<State>]) -> Bool {
+  any change in changes {
+    change.from == from and change.to == to and change.chance > 0.0
+  }
+}
+
+// Whether a row gives a chance to just those other states that `from` is declared to change to.
+pub spec fn is_row_for<State: Key>(
+  from: State,
+  row: [Weight],
+  states: [State],
+  changes: [Change<State>],
+) -> Bool {
+  row.size == states.size and every at, to in states {
+    to == from or has_weight(row, at) == is_declared(from, to, changes)
+  }
 }

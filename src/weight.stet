@@ -19,7 +19,11 @@ pub type Weight = zero | positive(Magnitude)
 pub const one = Weight.of(1.0)
 
 // Returns true if a Weight can stand for the number.
-pub fn is_weight(number: F64) -> Bool { 0.0 <= number <= F64.max_value() }
+pub fn is_weight(number: F64) -> Bool {
+  claim result == (number.is_finite() and not (number < 0.0))
+
+  0.0 <= number <= F64.max_value()
+}
 
 pub fn Weight.of(number: F64) -> Weight {
   require is_weight(number)

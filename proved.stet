@@ -1,0 +1,26 @@
+// This file is only here for its proofs, and the package's users can't import it. A generic
+// function is proved for the types and closures that it's given, so these give it the most general
+// ones.
+
+import ./beliefs { Change, Estimate, Outcome, Settings, Tracker }
+
+// The map can hold any likelihoods at all.
+pub fn observe_anything(
+  edit tracker: Tracker<Text>,
+  tick: Int,
+  likelihoods: Map<Text, F64>,
+) -> Outcome {
+  tracker.observe(tick, state => likelihoods.get(state) else 0.0)
+}
+
+pub fn ask_everything(
+  states: [(Text, F64)],
+  changes: [Change<Text>],
+  settings: Settings,
+  tick: Int,
+  steps_back: Int,
+) -> (Estimate<Text>, Estimate<Text>?) {
+  var tracker = Tracker<Text>.new(states, changes, settings)
+  tracker.advance_to(tick)
+  (tracker.current(), tracker.revised(steps_back))
+}
