@@ -43,9 +43,7 @@ pub fn pairwise(a: [Weight], b: [Weight]) -> Vector {
 // Multiplies a row vector by a matrix.
 pub fn product(weights: [Weight], matrix: [Vector]) -> Vector {
   claim result.size == weights.size
-  claim every to in 0..result.size {
-    result[to].is_positive() == leads_to(weights, matrix, to, weights.size)
-  }
+  claim every to in 0..result.size { result[to].is_positive() == leads_to(weights, matrix, to) }
 
   var sum = zeros(weights.size)
   add_product(edit sum, weights, matrix)
@@ -56,15 +54,10 @@ pub fn add_product(edit sum: [Weight], weights: [Weight], matrix: [Vector]) {
   require weights.size == matrix.size
   claim sum.size == old sum.size
   claim every to in 0..sum.size {
-    sum[to].is_positive()
-      == ((old sum)[to].is_positive() or leads_to(weights, matrix, to, weights.size))
+    sum[to].is_positive() == ((old sum)[to].is_positive() or leads_to(weights, matrix, to))
   }
 
   for from, row in matrix {
-    invariant every to in 0..sum.size {
-      sum[to].is_positive() == ((old sum)[to].is_positive() or leads_to(weights, matrix, to, from))
-    }
-
     if weights[from].is_positive() { add_multiple(edit sum, weights[from], row) }
   }
 }
@@ -97,7 +90,7 @@ pub spec fn links(matrix: [Vector], from: Int, to: Int) -> Bool {
   0 <= from < matrix.size and has_weight(matrix[from], to)
 }
 
-// Whether one of the first `count` states has some weight, and a link to `to`.
-pub spec fn leads_to(weights: [Weight], matrix: [Vector], to: Int, count: Int) -> Bool {
-  any from in 0..count { has_weight(weights, from) and links(matrix, from, to) }
+// Whether a state that has some weight has a link to `to`.
+pub spec fn leads_to(weights: [Weight], matrix: [Vector], to: Int) -> Bool {
+  any from in 0..weights.size { has_weight(weights, from) and links(matrix, from, to) }
 }
