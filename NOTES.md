@@ -15,3 +15,10 @@
 5. The probabilities, the revised ones and the expected times are those that my model and my observations imply, up to rounding.
 6. A long silence gives the same beliefs as going through it a tick at a time, and doesn't take long.
 7. A call that's refused changes nothing.
+
+## Other rules
+- If a state's chances add up to within 1e-12 of 1, they're taken to add up to 1, so that rounding leaves it no chance of staying. A smaller chance of staying than that has to be declared.
+- A probability or an expected time that's above zero but below the smallest normal F64, about 2e-308, is returned as that number.
+- Several observations at one tick are treated as independent, and make one step. One at the starting tick is part of the start.
+- An observation that arrives after the time has been advanced past it counts at its own tick, and the current tick stays where it is.
+- If the two likeliest states are tied, neither is named. Revised estimates name a state by the same rule as the current one.
