@@ -112,6 +112,12 @@ pub fn Filter.observe(edit self, tick: Int, likelihoods: [F64]) -> Outcome fails
   @reach(tick)
   evidence = likelihoods.map(number => Weight.of(number))
   joint = vectors.pairwise(@predicted(@latest, tick), evidence)
+
+  // Stating this once saves the prover a long search.
+  prove every state in 0..@size() {
+    has_weight(joint, state) == ((old self).is_plausible(state, tick) and likelihoods[state] > 0.0)
+  }
+
   if not vectors.has_positive(joint) { return :impossible }
 
   // Each path's time is weighed and normalized just as its probability is.
@@ -129,6 +135,8 @@ fn Filter.reach(edit self, tick: Tick) {
 
 fn Filter.record(edit self, take step: Step) {
   proved require follows(@chain.chances, @first, step)
+  claim @latest.tick == (old step).tick and identical(@latest.beliefs, (old step).beliefs)
+  claim @has_same_model_as(old self) and @now == old @now
 
   if step.tick == @latest.tick {
     @latest = Step { ..step, evidence: vectors.pairwise(@latest.evidence, step.evidence) }
