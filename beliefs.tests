@@ -245,3 +245,28 @@ test "a thousand states can be tracked if time isn't counted" {
   expect ring.observe(7, _ => 0.5) == :accepted
   expect ring.current().state == 7
 }
+
+test "by default, a state is named only above 95%" {
+  (weight, state) = each((19.0, none), (19.000001, some("on")))
+  expect Tracker<Text>.new([("on", weight), ("off", 1.0)], []).current().state == state
+}
+
+test "by default, a tracker starts at tick 0, counts time and revises 8 steps back" {
+  var lamp = Tracker<Text>.new([("on", 1.0)], [])
+  expect lamp.current().tick == 0
+
+  for tick in 1..=100 { expect lamp.observe(tick, _ => 1.0) == :accepted }
+  expect lamp.revised(8)?.tick == 92 and lamp.revised(9) is none
+  expect lamp.expected_ticks()["on"] == 100.0
+}
+
+test "a state that's nearly always left may still be seen to stay" {
+  var fuse = Tracker<Text>.new(
+    [("whole", 1.0), ("blown", 0.0)],
+    [Change { from: "whole", to: "blown", chance: 0.9995 }],
+  )
+
+  fuse.advance_to(1)
+  expect are_near(fuse.current().probabilities, [0.0005, 0.9995])
+  expect fuse.observe(1, state => if state == "whole" { 1.0 } else { 0.0 }) == :accepted
+}

@@ -27,6 +27,20 @@ test "rounding leaves no chance of staying in a state that's always left" {
   expect from_red([(:amber, 0.34), (:green, 0.56), (:off, 0.1)]).chances[0][0] == :zero
 }
 
+test "chances within 1e-12 of 1 are taken to add up to 1" {
+  nearly_half = 0.5 + each(-0.99e-12, 0.99e-12)
+  row = floats(from_red([(:green, 0.5), (:off, nearly_half)]).chances[0])
+  expect row[0] == 0.0 and row.sum().is_near(1.0, 1e-15)
+  expect floats(from_red([(:red, 0.5), (:off, nearly_half)]).chances[0]).sum().is_near(1.0, 1e-15)
+}
+
+test "chances that are any further from 1 leave a chance of staying, or are refused" {
+  off_by = each(1.01e-12, 1e-9, 0.0005)
+  expect floats(from_red([(:green, 1.0 - off_by)]).chances[0])[0].is_near(off_by, 1e-16)
+  expect from_red([(:green, 0.5), (:off, 0.5 + off_by)]) fails :bad_total("red", _)
+  expect from_red([(:red, 0.5), (:off, 0.5 - off_by)]) fails :bad_total("red", _)
+}
+
 test "the chance of staying can be declared, however small it is" {
   expect floats(from_red([(:red, 1e-30), (:green, 1.0)]).chances[0]) == [1e-30, 0.0, 1.0, 0.0]
 }
