@@ -4,15 +4,27 @@
 // If it became zero, its state would be ruled out for good, and a later observation that pointed to
 // it would be reported as impossible. So zero is a case of its own, which rounding never produces.
 
+must only panic explicitly
+
 const least_fraction = (1.0).ldexp(-64)
 const fraction_limit = (1.0).ldexp(64)
 const radix_bits = 128
 const radix = (1.0).ldexp(radix_bits)
 
+// The powers of two that keep a number from 0.5 up to 1 within a fraction's range. They're listed
+// because the prover can follow a product, but not `ldexp`.
+type Power = F64 where 2.0 * least_fraction <= it <= fraction_limit
+
+const least_exponent = -63
+
+const powers: List<Power> =
+  List.filled_by(radix_bits, at => Power((1.0).ldexp(least_exponent + at)))
+
 // Stands for fraction * radix^scale. The radix is large so that ordinary probabilities all have a
 // scale of 0, and are added without being aligned. A tick or an observation moves a scale by less
 // than 20, so 2^63 ticks could overflow an Int, but not an i128.
-pub type Magnitude { fraction: F64, scale: i128 } where least_fraction <= fraction < fraction_limit
+pub type Magnitude { fraction: F64, scale: i128 }
+  claim least_fraction <= @fraction < fraction_limit
 
 pub type Weight = zero | positive(Magnitude)
 
@@ -31,8 +43,11 @@ pub fn Weight.of(number: F64) -> Weight {
 
   if number == 0.0 { return :zero }
   (fraction, exponent) = number.frexp()
-  scale = (exponent + radix_bits / 2 - 1).floor_div(radix_bits)
-  :positive(Magnitude { fraction: fraction.ldexp(exponent - scale * radix_bits), scale })
+  scale = (exponent - least_exponent).floor_div(radix_bits)
+  power = powers[(exponent - least_exponent).floor_mod(radix_bits)]
+  prove 0.5 <= fraction < 1.0
+  prove 2.0 * least_fraction <= power <= fraction_limit
+  :positive(Magnitude { fraction: fraction * power, scale })
 }
 
 pub fn Weight.is_positive(self) -> Bool { self is :positive(_) }
@@ -61,7 +76,7 @@ pub inline fn Weight.times(self, other: Weight) -> Weight {
 
   :positive(a) = self else return :zero
   :positive(b) = other else return :zero
-  :positive(rescaled(a.fraction * b.fraction, a.scale + b.scale))
+  :positive(rescaled(a.fraction * b.fraction, a.scale.checked_add(b.scale) else scale_overflowed()))
 }
 
 pub fn Weight.divided_by(self, other: Weight) -> Weight {
@@ -70,10 +85,12 @@ pub fn Weight.divided_by(self, other: Weight) -> Weight {
 
   :positive(a) = self else return :zero
   :positive(b) = other else never
-  :positive(rescaled(a.fraction / b.fraction, a.scale - b.scale))
+  :positive(rescaled(a.fraction / b.fraction, a.scale.checked_sub(b.scale) else scale_overflowed()))
 }
 
 inline fn add_smaller(large: Magnitude, small: Magnitude) -> Magnitude {
+  require small.scale <= large.scale
+
   if small.scale == large.scale {
     return rescaled(large.fraction + small.fraction, large.scale)
   }
@@ -83,13 +100,18 @@ inline fn add_smaller(large: Magnitude, small: Magnitude) -> Magnitude {
   rescaled(large.fraction + small.fraction / radix, large.scale)
 }
 
-// Takes a fraction that's within one radix of its range.
 inline fn rescaled(fraction: F64, scale: i128) -> Magnitude {
+  proved require least_fraction / radix <= fraction < fraction_limit * radix
+
   if fraction < least_fraction {
-    Magnitude { fraction: fraction * radix, scale: scale - 1 }
+    Magnitude { fraction: fraction * radix, scale: scale.checked_sub(1) else scale_overflowed() }
   } else if fraction >= fraction_limit {
-    Magnitude { fraction: fraction / radix, scale: scale + 1 }
+    Magnitude { fraction: fraction / radix, scale: scale.checked_add(1) else scale_overflowed() }
   } else {
     Magnitude { fraction, scale }
   }
 }
+
+// No proof can rule this out, since there's no limit on the observations at one tick. It would take
+// more than 2^120 of them.
+pub fn scale_overflowed() -> never { panic("a weight's scale doesn't fit in an i128") }
