@@ -87,6 +87,8 @@ fn chances_from<State: Key + Copy + Owned + Shown>(
       ((chances.get(to) else 0.0) > 0.0) == is_declared(from, to, changes[..at])
     }
 
+    invariant identical(total, declared_total(from, changes[..at]))
+
     if change.from != from { continue }
     if chances.has(change.to) { fail :repeated_change("{from}", "{change.to}") }
     if not (0.0 <= change.chance <= 1.0) { fail :bad_chance("{from}", "{change.to}") }
@@ -117,7 +119,20 @@ pub spec fn is_declared<State: Key>(from: State, to: State, changes: [Change<Sta
   }
 }
 
-// Whether a row gives a chance to just those other states that `from` is declared to change to.
+// The chances that are declared from a state, added up in floats in the order that they were given.
+pub spec fn declared_total<State: Key>(from: State, changes: [Change<State>]) -> F64 {
+  last = changes.last() else return 0.0
+  before = declared_total(from, changes[..changes.size - 1])
+  if last.from == from { before + last.chance } else { before }
+}
+
+// This spells out the 1e-12 that NOTES.md promises, so that a change to `tolerance` breaks a proof.
+pub spec fn leaves_some_over<State: Key>(from: State, changes: [Change<State>]) -> Bool {
+  declared_total(from, changes) - 1.0 < -1e-12
+}
+
+// Whether a row gives a chance to just those states that `from` is declared to change to, and to
+// `from` itself if those chances leave some over.
 pub spec fn is_row_for<State: Key>(
   from: State,
   row: [Weight],
@@ -125,6 +140,7 @@ pub spec fn is_row_for<State: Key>(
   changes: [Change<State>],
 ) -> Bool {
   row.size == states.size and every at, to in states {
-    to == from or has_weight(row, at) == is_declared(from, to, changes)
+    has_weight(row, at)
+      == (is_declared(from, to, changes) or (to == from and leaves_some_over(from, changes)))
   }
 }
