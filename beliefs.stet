@@ -3,7 +3,7 @@
 pub module
 
 import ./src/filter { Filter }
-import ./src/model { Model, are_distinct, is_row_for }
+import ./src/model { Model, are_distinct, is_row_for, is_valid_model }
 import ./src/weight { Weight, is_weight }
 
 pub type Tick = filter.Tick
@@ -52,6 +52,7 @@ pub fn Tracker.new<State: Key + Copy + Owned + Shown>(
   changes: [Change<State>],
   settings: Settings = Settings {},
 ) -> Tracker<State> fails ModelError {
+  claim succeeds == is_valid_model(states, changes)
   claim if succeeds {
     identical(result.settings, settings)
       and result.states == states.map(pair => pair.0)

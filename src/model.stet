@@ -1,5 +1,7 @@
 // Checks the states and changes that a user declares, and turns them into weights.
 
+must only panic explicitly
+
 import ./vectors { Matrix, Vector, has_weight, links }
 import ./weight { Weight, is_weight }
 
@@ -41,6 +43,7 @@ pub fn Model.new<State: Key + Copy + Owned + Shown>(
   starting_weights: [(State, F64)],
   changes: [Change<State>],
 ) -> Model<State> fails ModelError {
+  claim succeeds == is_valid_model(starting_weights, changes)
   claim if succeeds {
     result.states == starting_weights.map(pair => pair.0)
       and are_distinct(result.states)
@@ -70,7 +73,17 @@ pub fn Model.new<State: Key + Copy + Owned + Shown>(
     if not states.has(change.to) { fail :unknown_state("{change.to}") }
   }
 
-  chances = states.map(from => chances_from(from, states, changes))
+  var chances = Matrix()
+  for from in states { chances.push(chances_from(from, states, changes)) }
+  prove states == starting_weights.map(pair => pair.0)
+  prove are_distinct(states)
+  prove every pair in starting_weights { is_weight(pair.1) }
+  prove any pair in starting_weights { pair.1 > 0.0 }
+  prove every change in changes { states.has(change.from) and states.has(change.to) }
+  prove every from in states {
+    has_valid_changes(from, changes) and has_valid_total(from, changes)
+  }
+
   Model { states, start: vectors.normalized(start), chances }
 }
 
@@ -79,6 +92,9 @@ fn chances_from<State: Key + Copy + Owned + Shown>(
   states: [State],
   changes: [Change<State>],
 ) -> Vector fails ModelError {
+  proved require every change in changes { states.has(change.to) }
+  proved require states.has(from)
+  claim succeeds == (has_valid_changes(from, changes) and has_valid_total(from, changes))
   claim if succeeds { is_row_for(from, result, states, changes) }
 
   var chances = Map<State, F64>(), total = 0.0
@@ -87,6 +103,11 @@ fn chances_from<State: Key + Copy + Owned + Shown>(
       ((chances.get(to) else 0.0) > 0.0) == is_declared(from, to, changes[..at])
     }
 
+    invariant every to: State { chances.has(to) == is_listed(from, to, changes[..at]) }
+    invariant every _, chance in chances { 0.0 <= chance <= 1.0 }
+    invariant total >= 0.0
+    invariant total == 0.0 or any to in states { is_declared(from, to, changes[..at]) }
+    invariant has_valid_changes(from, changes[..at])
     invariant identical(total, declared_total(from, changes[..at]))
 
     if change.from != from { continue }
@@ -97,15 +118,58 @@ fn chances_from<State: Key + Copy + Owned + Shown>(
   }
 
   // What's left over is the chance of staying, unless that was declared too.
-  if not total.is_near(1.0, tolerance) {
-    if total > 1.0 or chances.has(from) { fail :bad_total("{from}", total) }
-    chances[from] = 1.0 - total
+  staying = left_over(total)
+  if staying != 0.0 {
+    if staying < 0.0 or chances.has(from) { fail :bad_total("{from}", total) }
+    chances[from] = staying
   }
 
   vectors.normalized(states.map(to => Weight.of(chances.get(to) else 0.0)))
 }
 
+// Returns how far a state's chances fall short of 1, which is negative if they're too large.
+fn left_over(total: F64) -> F64 {
+  proved require total >= 0.0
+  claim (result > 0.0) == is_under_one(total) and (result < 0.0) == is_over_one(total)
+  claim result <= 1.0 and (total > 0.0 or result > 0.0)
+
+  if total.is_near(1.0, tolerance) { 0.0 } else { 1.0 - total }
+}
+
 // The claims are written in terms of these.
+
+pub spec fn is_valid_model<State: Key + Copy>(
+  weights: [(State, F64)],
+  changes: [Change<State>],
+) -> Bool {
+  states = weights.map(pair => pair.0)
+  are_distinct(states)
+    and (every pair in weights { is_weight(pair.1) })
+    and (any pair in weights { pair.1 > 0.0 })
+    and (every change in changes { states.has(change.from) and states.has(change.to) })
+    and every from in states {
+      has_valid_changes(from, changes) and has_valid_total(from, changes)
+    }
+}
+
+// Whether each change from a state has a chance from 0 to 1, and is listed only once.
+spec fn has_valid_changes<State: Key>(from: State, changes: [Change<State>]) -> Bool {
+  every at, change in changes {
+    if change.from == from {
+      0.0 <= change.chance <= 1.0 and not is_listed(from, change.to, changes[..at])
+    }
+  }
+}
+
+// Whether a state's chances add up to 1, or else leave some over for a stay that isn't listed.
+spec fn has_valid_total<State: Key>(from: State, changes: [Change<State>]) -> Bool {
+  total = declared_total(from, changes)
+  not is_over_one(total) and not (is_under_one(total) and is_listed(from, from, changes))
+}
+
+spec fn is_listed<State: Key>(from: State, to: State, changes: [Change<State>]) -> Bool {
+  any change in changes { change.from == from and change.to == to }
+}
 
 pub spec fn are_distinct<State: Key>(states: [State]) -> Bool {
   every i in 0..states.size {
@@ -126,10 +190,10 @@ pub spec fn declared_total<State: Key>(from: State, changes: [Change<State>]) ->
   if last.from == from { before + last.chance } else { before }
 }
 
-// This spells out the 1e-12 that NOTES.md promises, so that a change to `tolerance` breaks a proof.
-pub spec fn leaves_some_over<State: Key>(from: State, changes: [Change<State>]) -> Bool {
-  declared_total(from, changes) - 1.0 < -1e-12
-}
+// These spell out the 1e-12 that NOTES.md promises, so that a change to `tolerance` breaks a proof.
+spec fn is_under_one(total: F64) -> Bool { total - 1.0 < -1e-12 }
+
+spec fn is_over_one(total: F64) -> Bool { total - 1.0 > 1e-12 }
 
 // Whether a row gives a chance to just those states that `from` is declared to change to, and to
 // `from` itself if those chances leave some over.
@@ -141,6 +205,7 @@ pub spec fn is_row_for<State: Key>(
 ) -> Bool {
   row.size == states.size and every at, to in states {
     has_weight(row, at)
-      == (is_declared(from, to, changes) or (to == from and leaves_some_over(from, changes)))
+      == (is_declared(from, to, changes)
+        or (to == from and is_under_one(declared_total(from, changes))))
   }
 }
