@@ -43,6 +43,7 @@ pub type Tracker<State: Key + Copy + Owned> {
   filter: Filter,
 }
   claim @states.size == @filter.size() and are_distinct(@states)
+  claim @filter.most_earlier_steps() == @settings.hindsight
 
 // Takes each state with its starting weight, and the chances of changing in one tick. Only the
 // weights' ratios matter. A change that isn't listed never happens, and whatever a state's changes
@@ -58,6 +59,7 @@ pub fn Tracker.new<State: Key + Copy + Owned + Shown>(
       and result.states == states.map(pair => pair.0)
       and result.filter.now == settings.start_tick
       and result.filter.latest_tick() == settings.start_tick
+      and result.filter.earlier_steps() == 0
   }
 
   claim if succeeds {
@@ -96,6 +98,7 @@ pub fn Tracker.observe(edit self, tick: Int, likelihood_in: fn(State) -> F64) ->
   }
 
   claim if succeeds and result == :impossible { @filter.knows_same_as(before) }
+  claim if succeeds and result == :accepted { @filter.keeps_steps_of(before) }
   claim if succeeds and result == :accepted {
     @filter.latest_tick() == tick and every at, state in @states {
       @filter.is_plausible(at, tick)
@@ -132,7 +135,10 @@ pub fn Tracker.current(self) -> Estimate<State> {
 // Returns the estimate for an earlier step, in the light of all that has been observed since. The
 // latest step is 0 steps back. Returns none if there's no such step, or it's beyond the hindsight.
 pub fn Tracker.revised(self, steps_back: Int) -> Estimate<State>? {
-  claim if result is some(estimate) { @is_sound(estimate) }
+  claim (result is not none) == (0 <= steps_back <= @filter.earlier_steps())
+  claim if result is some(estimate) {
+    estimate.tick == @filter.step_tick(steps_back) and @is_sound(estimate)
+  }
 
   @revised_at(try @filter.tick_of(steps_back))
 }
@@ -140,6 +146,7 @@ pub fn Tracker.revised(self, steps_back: Int) -> Estimate<State>? {
 // Does the same for any tick, silent or not, from the oldest step within the hindsight up to the
 // current tick. Returns none for any other.
 pub fn Tracker.revised_at(self, tick: Int) -> Estimate<State>? {
+  claim (result is not none) == (@filter.oldest_tick() <= tick <= @filter.now)
   claim if result is some(estimate) { estimate.tick == tick and @is_sound(estimate) }
 
   @estimate(tick, try @filter.revised(tick))

@@ -50,8 +50,10 @@ pub type Filter {
   time: Matrix,
   pub readonly now: Tick,
 } where latest.tick <= now
+  claim @earlier.size <= @hindsight
   claim follows(@chain.chances, @first, @latest)
   claim every step in @earlier { follows(@chain.chances, @first, step) }
+  claim are_in_order(@earlier.items() + [@latest])
 
 pub fn Filter.new(
   take start: Vector,
@@ -62,6 +64,7 @@ pub fn Filter.new(
 ) -> Filter {
   require chances.size == start.size, chances.all(row => row.size == chances.size)
   claim result.starts_with(old start, old chances, tick) and result.now == tick
+  claim result.earlier_steps() == 0 and result.most_earlier_steps() == hindsight
 
   time = List.filled(if counts_time { start.size } else { 0 }, vectors.zeros(start.size))
   latest = Step { tick, evidence: vectors.ones(start.size), beliefs: start }
@@ -97,6 +100,7 @@ pub fn Filter.observe(edit self, tick: Int, likelihoods: [F64]) -> Outcome fails
   }
 
   claim if succeeds and result == :impossible { @knows_same_as(old self) }
+  claim if succeeds and result == :accepted { @keeps_steps_of(old self) }
   claim if succeeds and result == :accepted {
     @latest_tick() == tick and every state in 0..@size() {
       @is_plausible(state, tick)
@@ -134,17 +138,25 @@ fn Filter.reach(edit self, tick: Tick) {
 }
 
 fn Filter.record(edit self, take step: Step) {
+  require @latest.tick <= step.tick <= @now
   proved require follows(@chain.chances, @first, step)
   claim @latest.tick == (old step).tick and identical(@latest.beliefs, (old step).beliefs)
-  claim @has_same_model_as(old self) and @now == old @now
+  claim @has_same_model_as(old self) and @keeps_steps_of(old self) and @now == old @now
 
   if step.tick == @latest.tick {
     @latest = Step { ..step, evidence: vectors.pairwise(@latest.evidence, step.evidence) }
     return
   }
 
+  spec all = @steps() + [step]
+  prove are_in_order(all)
+  prove are_in_order(all[1..])
   @earlier.push_back(replace(edit @latest, step))
   if @earlier.size > @hindsight { @earlier.pop_front() }
+  prove identical(
+    @earlier.items() + [@latest],
+    if all.size > @hindsight + 1 { all[1..] } else { all },
+  )
 }
 
 pub fn Filter.current(self) -> Vector {
@@ -167,12 +179,15 @@ fn Filter.time_until(self, tick: Tick) -> Matrix {
 
 // Returns the tick of the step that's this many before the latest, if it's still kept.
 pub fn Filter.tick_of(self, steps_back: Int) -> Int? {
+  claim result == @step_tick(steps_back)
+
   if 0 <= steps_back <= @earlier.size { @step(steps_back).tick } else { none }
 }
 
 // Returns the probabilities at a tick, given what was observed both before it and since. Returns
 // none unless the tick is between the oldest step that's kept and now.
 pub fn Filter.revised(self, tick: Int) -> Vector? {
+  claim (result is not none) == (@oldest_tick() <= tick <= @now)
   claim if result is some(beliefs) {
     beliefs.size == @size() and every state in 0..@size() {
       if has_weight(beliefs, state) { @is_reachable(state, tick) }
@@ -228,11 +243,37 @@ spec fn follows(chances: [Vector], first: Step, step: Step) -> Bool {
     and only_reached(chances, first.beliefs, step.beliefs, step.tick - first.tick)
 }
 
+spec fn are_in_order(steps: [Step]) -> Bool {
+  every at in 0..steps.size {
+    every before in 0..at { steps[before].tick < steps[at].tick }
+  }
+}
+
 pub spec fn Filter.size(self) -> Int { @chain.chances.size }
 
 pub spec fn Filter.chances_from(self, state: Int) -> [Weight] { @chain.chances.get(state) else [] }
 
 pub spec fn Filter.latest_tick(self) -> Int { @latest.tick }
+
+pub spec fn Filter.earlier_steps(self) -> Int { @earlier.size }
+
+pub spec fn Filter.most_earlier_steps(self) -> Int { @hindsight }
+
+// The steps that are kept, oldest first.
+spec fn Filter.steps(self) -> [Step] { @earlier.items() + [@latest] }
+
+pub spec fn Filter.oldest_tick(self) -> Int { @steps()[0].tick }
+
+pub spec fn Filter.step_tick(self, steps_back: Int) -> Int? {
+  @steps().get(@earlier.size - steps_back)?.tick
+}
+
+// Whether the steps before the latest are those that an older filter had before that tick, less any
+// that are now beyond the hindsight.
+pub spec fn Filter.keeps_steps_of(self, older: Filter) -> Bool {
+  before = if @latest.tick == older.latest.tick { older.earlier.items() } else { older.steps() }
+  identical(@earlier.items(), before[max(before.size - @hindsight, 0)..])
+}
 
 // Whether a state can be reached from the start at this tick, leaving observations aside.
 pub spec fn Filter.is_reachable(self, state: Int, tick: Int) -> Bool {
