@@ -4,9 +4,10 @@ pub module
 
 import ./src/filter { Filter }
 import ./src/model { Model, are_distinct, is_row_for, is_valid_model }
+import ./src/steps
 import ./src/weight { Weight, is_weight }
 
-pub type Tick = filter.Tick
+pub type Tick = steps.Tick
 pub type Change<State> = model.Change<State>
 pub type ModelError = model.ModelError
 pub type Outcome = filter.Outcome
@@ -137,7 +138,9 @@ pub fn Tracker.current(self) -> Estimate<State> {
 pub fn Tracker.revised(self, steps_back: Int) -> Estimate<State>? {
   claim (result is not none) == (0 <= steps_back <= @filter.earlier_steps())
   claim if result is some(estimate) {
-    estimate.tick == @filter.step_tick(steps_back) and @is_sound(estimate)
+    estimate.tick == @filter.step_tick(steps_back)
+      and @is_sound(estimate)
+      and @has_hindsight(estimate)
   }
 
   @revised_at(try @filter.tick_of(steps_back))
@@ -147,7 +150,9 @@ pub fn Tracker.revised(self, steps_back: Int) -> Estimate<State>? {
 // current tick. Returns none for any other.
 pub fn Tracker.revised_at(self, tick: Int) -> Estimate<State>? {
   claim (result is not none) == (@filter.oldest_tick() <= tick <= @filter.now)
-  claim if result is some(estimate) { estimate.tick == tick and @is_sound(estimate) }
+  claim if result is some(estimate) {
+    estimate.tick == tick and @is_sound(estimate) and @has_hindsight(estimate)
+  }
 
   @estimate(tick, try @filter.revised(tick))
 }
@@ -198,6 +203,14 @@ spec fn Tracker.is_sound(self, estimate: Estimate<State>) -> Bool {
       estimate.probabilities.get(state) is some(probability)
         and (probability == 0.0 or @filter.is_reachable(at, estimate.tick))
     }
+}
+
+// Whether an estimate rules out just the states that the observations before and since rule out.
+spec fn Tracker.has_hindsight(self, estimate: Estimate<State>) -> Bool {
+  every at, state in @states {
+    estimate.probabilities.get(state) is some(probability)
+      and (probability != 0.0) == @filter.was_possible(at, estimate.tick)
+  }
 }
 
 // Whether a state is named just when it stands out.

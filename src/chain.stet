@@ -1,6 +1,6 @@
 // Carries beliefs across a gap of silent ticks, in time that grows with the logarithm of the gap.
 
-import ./paths { are_reached, can_reach, has_path, paths_join, spans }
+import ./paths { are_reached, are_sources, can_reach, has_path, paths_join, spans }
 import ./vectors { Matrix, Vector, has_weight, links }
 import ./weight { Weight }
 
@@ -138,11 +138,24 @@ pub fn Chain.forward_time(self, weights: [Weight], time: [Vector], gap: Int) -> 
 // Takes the likelihood of some evidence given each state after a gap, and returns its likelihood
 // given each state before the gap.
 pub fn Chain.backward(self, likelihoods: [Weight], gap: Int) -> Vector {
-  require gap >= 0
+  require gap >= 0, likelihoods.size == @chances.size
+  claim are_sources(@chances, result, likelihoods, gap)
 
   var carried = copy likelihoods, left = gap
   while left > 0 {
+    invariant 0 <= left <= gap and are_sources(@chances, carried, likelihoods, gap - left)
+
     leap = @leaps[@longest_within(left)]
+    prove every from in 0..@chances.size {
+      every to in 0..@chances.size {
+        has_path(@chances, from, to, gap - left + leap.ticks) == any via in 0..@chances.size {
+          has_path(@chances, from, via, leap.ticks) and has_path(@chances, via, to, gap - left)
+        }
+      }
+    } by {
+      paths_join(@chances, from, to, leap.ticks, gap - left)
+    }
+
     carried = leap.chances.map(row => vectors.dot(row, carried))
     left -= leap.ticks
   }

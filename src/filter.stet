@@ -3,10 +3,11 @@
 
 import ./chain { Chain }
 import ./paths { are_reached, can_reach, only_reached, reach_continues }
+import ./steps {
+  Step, Tick, are_in_order, are_linked, covers, fits, is_next, picking_goes_back, picks_fitting,
+}
 import ./vectors { Matrix, Vector, has_weight }
 import ./weight { Weight, is_weight }
-
-pub type Tick = Int where it >= 0
 
 // Why a call was refused. A call that's refused changes nothing.
 pub type Refusal =
@@ -24,15 +25,6 @@ Refusal is Shown {
 
 // An observation is impossible if its likelihood is 0 in every state whose probability isn't.
 pub type Outcome = accepted | impossible
-
-// The start, or a tick at which observations were accepted.
-type Step {
-  tick: Tick,
-  // The likelihood in each state of all that was observed at this tick.
-  evidence: Vector,
-  // The probabilities at this tick, given what had been observed by then.
-  beliefs: Vector,
-}
 
 // The beliefs for `now` are worked out from the latest step when they're asked for, so that they
 // don't depend, even in their rounding, on how often the time was advanced.
@@ -54,6 +46,7 @@ pub type Filter {
   claim follows(@chain.chances, @first, @latest)
   claim every step in @earlier { follows(@chain.chances, @first, step) }
   claim are_in_order(@earlier.items() + [@latest])
+  claim are_linked(@chain.chances, @earlier.items() + [@latest])
 
 pub fn Filter.new(
   take start: Vector,
@@ -139,11 +132,15 @@ fn Filter.reach(edit self, tick: Tick) {
 
 fn Filter.record(edit self, take step: Step) {
   require @latest.tick <= step.tick <= @now
-  proved require follows(@chain.chances, @first, step)
+  proved require follows(@chain.chances, @first, step) and is_next(@chain.chances, @latest, step)
   claim @latest.tick == (old step).tick and identical(@latest.beliefs, (old step).beliefs)
   claim @has_same_model_as(old self) and @keeps_steps_of(old self) and @now == old @now
 
   if step.tick == @latest.tick {
+    prove every state in 0..@size() {
+      @is_plausible(state, step.tick) == has_weight(@latest.beliefs, state)
+    }
+
     @latest = Step { ..step, evidence: vectors.pairwise(@latest.evidence, step.evidence) }
     return
   }
@@ -151,6 +148,8 @@ fn Filter.record(edit self, take step: Step) {
   spec all = @steps() + [step]
   prove are_in_order(all)
   prove are_in_order(all[1..])
+  prove are_linked(@chain.chances, all)
+  prove are_linked(@chain.chances, all[1..])
   @earlier.push_back(replace(edit @latest, step))
   if @earlier.size > @hindsight { @earlier.pop_front() }
   prove identical(
@@ -194,20 +193,43 @@ pub fn Filter.revised(self, tick: Int) -> Vector? {
     }
   }
 
+  claim if result is some(beliefs) {
+    every state in 0..@size() { has_weight(beliefs, state) == @was_possible(state, tick) }
+  }
+
   if tick > @now { return none }
 
   // The likelihood of all that was observed after this step's tick, given each state at that tick.
   // At the step that the tick falls in, it's given each state at the tick itself.
   var later = vectors.ones(@latest.beliefs.size)
   for steps_back in 0..=@earlier.size {
+    invariant steps_back == 0 or tick < @steps()[@earlier.size - steps_back + 1].tick
+    invariant picks_fitting(
+      @chain.chances,
+      @steps(),
+      @earlier.size - steps_back,
+      later,
+      max(@steps()[@earlier.size - steps_back].tick, tick),
+    )
+
+    spec at = @earlier.size - steps_back
     step = @step(steps_back)
+    prove identical(step, @steps()[at])
     if step.tick <= tick {
+      prove every other in 0..@steps().size { covers(@steps(), other, tick) == (other == at) }
+      prove every state in 0..@size() {
+        @was_possible(state, tick) == fits(@chain.chances, @steps(), at, state, tick)
+      }
+
       return vectors.normalized(vectors.pairwise(@predicted(step, tick), later))
     }
 
     previous_tick = try @tick_of(steps_back + 1)
     gap = step.tick - max(previous_tick, tick)
-    later = @chain.backward(vectors.pairwise(later, step.evidence), gap)
+    weighed = vectors.pairwise(later, step.evidence)
+    carried = @chain.backward(weighed, gap)
+    proof picking_goes_back(@chain.chances, @steps(), at, later, weighed, carried, step.tick - gap)
+    later = carried
   }
 
   none
@@ -241,12 +263,6 @@ fn Filter.predicted(self, step: Step, tick: Tick) -> Vector {
 spec fn follows(chances: [Vector], first: Step, step: Step) -> Bool {
   first.tick <= step.tick
     and only_reached(chances, first.beliefs, step.beliefs, step.tick - first.tick)
-}
-
-spec fn are_in_order(steps: [Step]) -> Bool {
-  every at in 0..steps.size {
-    every before in 0..at { steps[before].tick < steps[at].tick }
-  }
 }
 
 pub spec fn Filter.size(self) -> Int { @chain.chances.size }
@@ -283,6 +299,13 @@ pub spec fn Filter.is_reachable(self, state: Int, tick: Int) -> Bool {
 // Whether it can be reached at this tick from a state that the latest step left possible.
 pub spec fn Filter.is_plausible(self, state: Int, tick: Int) -> Bool {
   can_reach(@chain.chances, @latest.beliefs, state, tick - @latest.tick)
+}
+
+// Whether it lies, at this tick, on a path through states that the steps around it left possible.
+pub spec fn Filter.was_possible(self, state: Int, tick: Int) -> Bool {
+  any at in 0..@steps().size {
+    covers(@steps(), at, tick) and fits(@chain.chances, @steps(), at, state, tick)
+  }
 }
 
 pub spec fn Filter.starts_with(self, start: [Weight], chances: [Vector], tick: Int) -> Bool {

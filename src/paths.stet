@@ -46,12 +46,37 @@ pub spec fn are_reached(chances: [Vector], before: [Weight], after: [Weight], ti
   }
 }
 
+// Whether the states that have some weight in `before` are just those that can reach one in
+// `after`.
+pub spec fn are_sources(chances: [Vector], before: [Weight], after: [Weight], ticks: Int) -> Bool {
+  before.size == chances.size and every from in 0..chances.size {
+    has_weight(before, from)
+      == any to in 0..chances.size { has_path(chances, from, to, ticks) and has_weight(after, to) }
+  }
+}
+
 // Whether a matrix links just those pairs of states that have a path of this many ticks.
 pub spec fn spans(chances: [Vector], matrix: [Vector], ticks: Int) -> Bool {
   matrix.size == chances.size and every from in 0..chances.size {
     matrix[from].size == chances.size and every to in 0..chances.size {
       links(matrix, from, to) == has_path(chances, from, to, ticks)
     }
+  }
+}
+
+// Reaching a state takes reaching some state on the way, at any tick that's chosen.
+pub proof fn reach_splits(chances: [Vector], start: [Weight], to: Int, first: Int, second: Int) {
+  require first >= 0, second >= 0, 0 <= to < chances.size
+  claim can_reach(chances, start, to, first + second) == any via in 0..chances.size {
+    can_reach(chances, start, via, first) and has_path(chances, via, to, second)
+  }
+
+  prove every from in 0..chances.size {
+    has_path(chances, from, to, first + second) == any via in 0..chances.size {
+      has_path(chances, from, via, first) and has_path(chances, via, to, second)
+    }
+  } by {
+    paths_join(chances, from, to, first, second)
   }
 }
 

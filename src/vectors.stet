@@ -64,6 +64,8 @@ pub fn add_product(edit sum: [Weight], weights: [Weight], matrix: [Vector]) {
 
 pub fn dot(a: [Weight], b: [Weight]) -> Weight {
   require a.size == b.size
+  claim result.is_positive()
+    == any state in 0..a.size { has_weight(a, state) and has_weight(b, state) }
 
   var sum = Weight.zero
   for state in 0..a.size { sum = sum.plus(a[state].times(b[state])) }

@@ -1,0 +1,123 @@
+// The steps that a filter keeps, and what they say about the states that were possible in between.
+// All but the type is only for the proofs.
+
+import ./paths { are_sources, can_reach, has_path, reach_splits }
+import ./vectors { Vector, has_weight }
+import ./weight { Weight }
+
+pub type Tick = Int where it >= 0
+
+// The start, or a tick at which observations were accepted.
+pub data Step {
+  tick: Tick,
+  // The likelihood in each state of all that was observed at this tick.
+  evidence: Vector,
+  // The probabilities at this tick, given what had been observed by then.
+  beliefs: Vector,
+}
+
+pub spec fn are_in_order(steps: [Step]) -> Bool {
+  every at in 0..steps.size {
+    every before in 0..at { steps[before].tick < steps[at].tick }
+  }
+}
+
+// Whether a step leaves possible just the states that fit both the step before it and its evidence.
+pub spec fn is_next(chances: [Vector], before: Step, step: Step) -> Bool {
+  every state in 0..chances.size {
+    has_weight(step.beliefs, state)
+      == (can_reach(chances, before.beliefs, state, step.tick - before.tick)
+        and has_weight(step.evidence, state))
+  }
+}
+
+pub spec fn are_linked(chances: [Vector], steps: [Step]) -> Bool {
+  every at in 1..steps.size { is_next(chances, steps[at - 1], steps[at]) }
+}
+
+// Whether a step is the last one that isn't after a tick.
+pub spec fn covers(steps: [Step], at: Int, tick: Int) -> Bool {
+  0 <= at < steps.size
+    and steps[at].tick <= tick
+    and (at + 1 == steps.size or tick < steps[at + 1].tick)
+}
+
+// Whether some path is in a state at a tick, and is in a state that's possible at the step `at` and
+// at each step after it.
+pub spec fn fits(chances: [Vector], steps: [Step], at: Int, state: Int, tick: Int) -> Bool {
+  0 <= at < steps.size
+    and can_reach(chances, steps[at].beliefs, state, tick - steps[at].tick)
+    and goes_on(chances, steps, at + 1, state, tick)
+}
+
+// Whether a path can go on from a state at a tick, through a possible state at each step from
+// `next`.
+spec fn goes_on(chances: [Vector], steps: [Step], next: Int, state: Int, tick: Int) -> Bool {
+  decreases steps.size - next
+
+  if not (0 <= next < steps.size) { return true }
+  any to in 0..chances.size {
+    has_path(chances, state, to, steps[next].tick - tick)
+      and has_weight(steps[next].beliefs, to)
+      and goes_on(chances, steps, next + 1, to, steps[next].tick)
+  }
+}
+
+// Whether, of the states that a step can reach by a tick, `later` gives weight to just those that
+// fit.
+pub spec fn picks_fitting(
+  chances: [Vector],
+  steps: [Step],
+  at: Int,
+  later: [Weight],
+  tick: Int,
+) -> Bool {
+  0 <= at < steps.size and later.size == chances.size and every state in 0..chances.size {
+    fits(chances, steps, at, state, tick)
+      == (can_reach(chances, steps[at].beliefs, state, tick - steps[at].tick)
+        and has_weight(later, state))
+  }
+}
+
+// The backward pass keeps that true as it weighs `later` by a step's evidence, and carries it back.
+pub proof fn picking_goes_back(
+  chances: [Vector],
+  steps: [Step],
+  at: Int,
+  later: [Weight],
+  weighed: [Weight],
+  carried: [Weight],
+  tick: Int,
+) {
+  require 1 <= at < steps.size, steps[at - 1].tick <= tick <= steps[at].tick
+  require is_next(chances, steps[at - 1], steps[at])
+  require picks_fitting(chances, steps, at, later, steps[at].tick)
+  require every state in 0..chances.size {
+    has_weight(weighed, state)
+      == (has_weight(later, state) and has_weight(steps[at].evidence, state))
+  }
+
+  require are_sources(chances, carried, weighed, steps[at].tick - tick)
+  claim picks_fitting(chances, steps, at - 1, carried, tick)
+
+  (before, step) = (steps[at - 1], steps[at])
+  prove every to in 0..chances.size {
+    can_reach(chances, before.beliefs, to, step.tick - before.tick) == any via in 0..chances.size {
+      can_reach(chances, before.beliefs, via, tick - before.tick)
+        and has_path(chances, via, to, step.tick - tick)
+    }
+  } by {
+    reach_splits(chances, before.beliefs, to, tick - before.tick, step.tick - tick)
+  }
+
+  prove every to in 0..chances.size {
+    can_reach(chances, step.beliefs, to, 0) == has_weight(step.beliefs, to)
+  }
+
+  prove every to in 0..chances.size {
+    if can_reach(chances, before.beliefs, to, step.tick - before.tick) {
+      has_weight(weighed, to)
+        == (has_weight(step.beliefs, to) and goes_on(chances, steps, at + 1, to, step.tick))
+    }
+  }
+}
