@@ -1,7 +1,8 @@
 // Carries beliefs across a gap of silent ticks, in time that grows with the logarithm of the gap.
 
-import ./paths { are_reached, are_sources, can_reach, has_path, paths_join, spans }
-import ./vectors { Matrix, Vector, has_weight, links }
+import ./paths { are_reached, are_sources, can_reach, has_path, paths_join, reach_splits, spans }
+import ./vectors { Matrix, Vector, has_weight, leads_to, links }
+import ./visits { are_timed, can_have_time, can_visit, spans_visits, time_splits, visits_double }
 import ./weight { Weight }
 
 // What happens in a number of ticks.
@@ -19,11 +20,16 @@ type Leap {
 pub type Chain { pub readonly chances: Matrix, leaps: List<Leap> } where leaps.size >= 1
   claim @leaps[0].ticks == 1
   claim every leap in @leaps { spans(@chances, leap.chances, leap.ticks) }
+  claim every leap in @leaps {
+    leap.time.size == @leaps[0].time.size <= @chances.size
+      and every state, time in leap.time { spans_visits(@chances, time, state, leap.ticks) }
+  }
 
 // Takes the chances for one tick, with a row for each state that a tick can start in.
 pub fn Chain.new(take chances: Matrix, counts_time: Bool) -> Chain {
   require chances.all(row => row.size == chances.size)
   claim identical(result.chances, old chances)
+  claim result.timed_states() == if counts_time { result.chances.size } else { 0 }
 
   // A tick is spent in the state that it starts in.
   size = chances.size
@@ -37,7 +43,7 @@ pub fn Chain.new(take chances: Matrix, counts_time: Bool) -> Chain {
 // Adds the leaps that make a gap of this size quick to cross. A gap that wasn't prepared for takes
 // more leaps, and gets the same answer.
 pub fn Chain.prepare(edit self, gap: Int) {
-  claim identical(@chances, old @chances)
+  claim identical(@chances, old @chances) and @timed_states() == (old self).timed_states()
 
   while @leaps[@leaps.size - 1].ticks <= gap / 2 {
     decreases gap - @leaps[@leaps.size - 1].ticks
@@ -50,6 +56,19 @@ pub fn Chain.prepare(edit self, gap: Int) {
       }
     } by {
       paths_join(@chances, from, to, longest.ticks, longest.ticks)
+    }
+
+    prove every state in 0..next.time.size {
+      every from in 0..@chances.size {
+        every to in 0..@chances.size {
+          links(next.time[state], from, to) == can_visit(@chances, from, state, to, next.ticks)
+        }
+      }
+    } by {
+      prove links(next.time[state], from, to)
+        == (leads_to(longest.time[state][from], longest.chances, to)
+          or leads_to(longest.chances[from], longest.time[state], to))
+      visits_double(@chances, longest.chances, longest.time[state], from, state, to, longest.ticks)
     }
 
     @leaps.push(next)
@@ -65,6 +84,11 @@ fn Leap.doubled(self) -> Leap {
     }
   }
 
+  claim result.time.size == @time.size and every state, time in result.time {
+    time.size == @chances.size
+      and every from, row in time { @adds_time(state, @chances[from], @time[state][from], row) }
+  }
+
   // Without normalizing, the rounding error in a row's total would double with each leap.
   chances = @chances.map(row => vectors.normalized(vectors.product(row, @chances)))
   time = List.filled_by(@time.size, state => {
@@ -77,6 +101,9 @@ fn Leap.doubled(self) -> Leap {
 // Adds this leap's time in a state to the time that was spent there before it. Like the weights,
 // `before` and the result are split by the state that the paths have reached.
 fn Leap.time_after(self, state: Size, weights: [Weight], before: [Weight]) -> Vector {
+  require state < @time.size
+  claim @adds_time(state, weights, before, result)
+
   var time = vectors.product(before, @chances)
   vectors.add_product(edit time, weights, @time[state])
   time
@@ -122,12 +149,38 @@ pub fn Chain.forward(self, weights: [Weight], gap: Int) -> Vector {
 // Returns the time spent in each state by the end of a gap, given the weights and the time at its
 // start. time[state][reached] is the share of that time from the paths that have reached `reached`.
 pub fn Chain.forward_time(self, weights: [Weight], time: [Vector], gap: Int) -> Matrix {
-  require gap >= 0
+  require gap >= 0, weights.size == @chances.size
+  proved require time.size == @timed_states() and every row in time { row.size == @chances.size }
+  claim result.size == time.size
+    and every state, row in result { are_timed(@chances, weights, time[state], row, state, gap) }
 
   var carried = copy weights, spent = copy time, left = gap
   while left > 0 {
+    invariant 0 <= left <= gap and are_reached(@chances, weights, carried, gap - left)
+    invariant spent.size == time.size and every state, row in spent {
+      are_timed(@chances, weights, time[state], row, state, gap - left)
+    }
+
     leap = @leaps[@longest_within(left)]
+    spec done = gap - left
+    spec before = spent
     for state in 0..spent.size { spent[state] = leap.time_after(state, carried, spent[state]) }
+    prove every state, row in spent { leap.adds_time(state, carried, before[state], row) }
+    prove every state in 0..spent.size {
+      every to in 0..@chances.size {
+        has_weight(spent[state], to)
+          == can_have_time(@chances, weights, time[state], state, to, done + leap.ticks)
+      }
+    } by {
+      time_splits(@chances, weights, time[state], state, to, done, leap.ticks)
+    }
+
+    prove every to in 0..@chances.size {
+      leads_to(carried, leap.chances, to) == can_reach(@chances, weights, to, done + leap.ticks)
+    } by {
+      reach_splits(@chances, weights, to, done, leap.ticks)
+    }
+
     carried = vectors.product(carried, leap.chances)
     left -= leap.ticks
   }
@@ -161,4 +214,22 @@ pub fn Chain.backward(self, likelihoods: [Weight], gap: Int) -> Vector {
   }
 
   carried
+}
+
+// The claims are written in terms of these.
+
+// How many states have their time counted, which is all of them or none.
+pub spec fn Chain.timed_states(self) -> Int { @leaps[0].time.size }
+
+// Whether `after` has time just for the paths that had some before this leap, or spend some in it.
+spec fn Leap.adds_time(
+  self,
+  state: Int,
+  weights: [Weight],
+  before: [Weight],
+  after: [Weight],
+) -> Bool {
+  0 <= state < @time.size and after.size == before.size and every to in 0..after.size {
+    has_weight(after, to) == (leads_to(before, @chances, to) or leads_to(weights, @time[state], to))
+  }
 }

@@ -43,6 +43,8 @@ pub type Filter {
   pub readonly now: Tick,
 } where latest.tick <= now
   claim @earlier.size <= @hindsight
+  claim @time.size == @chain.timed_states()
+    and every row in @time { row.size == @chain.chances.size }
   claim follows(@chain.chances, @first, @latest)
   claim every step in @earlier { follows(@chain.chances, @first, step) }
   claim are_in_order(@earlier.items() + [@latest])
