@@ -45,6 +45,7 @@ pub type Tracker<State: Key + Copy + Owned> {
 }
   claim @states.size == @filter.size() and are_distinct(@states)
   claim @filter.most_earlier_steps() == @settings.hindsight
+  claim @filter.timed_states() == if @settings.counts_time { @states.size } else { 0 }
 
 // Takes each state with its starting weight, and the chances of changing in one tick. Only the
 // weights' ratios matter. A change that isn't listed never happens, and whatever a state's changes
@@ -61,6 +62,7 @@ pub fn Tracker.new<State: Key + Copy + Owned + Shown>(
       and result.filter.now == settings.start_tick
       and result.filter.latest_tick() == settings.start_tick
       and result.filter.earlier_steps() == 0
+      and result.filter.has_no_time()
   }
 
   claim if succeeds {
@@ -104,6 +106,15 @@ pub fn Tracker.observe(edit self, tick: Int, likelihood_in: fn(State) -> F64) ->
     @filter.latest_tick() == tick and every at, state in @states {
       @filter.is_plausible(at, tick)
         == (before.is_plausible(at, tick) and likelihood_in(state) > 0.0)
+    }
+  }
+
+  claim if succeeds and result == :accepted {
+    every timed in 0..@filter.timed_states() {
+      every at, state in @states {
+        @filter.has_time(timed, at)
+          == (before.may_have_time(timed, at, tick) and likelihood_in(state) > 0.0)
+      }
     }
   }
 
@@ -161,6 +172,8 @@ pub fn Tracker.revised_at(self, tick: Int) -> Estimate<State>? {
 // to but not including the current one. Every observation so far counts, whatever the hindsight.
 pub fn Tracker.expected_ticks(self) -> Map<State, F64> {
   require @settings.counts_time
+  claim every at, state in @states { (result[state] != 0.0) == @filter.may_have_been_in(at) }
+  claim every at, state in @states { result[state] == 0.0 or @filter.was_ever_reachable(at) }
 
   @by_state(@filter.expected_ticks())
 }

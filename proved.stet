@@ -24,3 +24,7 @@ pub fn ask_everything(
   tracker.advance_to(tick)
   (tracker.current(), tracker.revised(steps_back))
 }
+
+pub fn count_time(tracker: Tracker<Text>) -> Map<Text, F64>? {
+  if tracker.settings.counts_time { tracker.expected_ticks() } else { none }
+}

@@ -6,7 +6,10 @@ import ./paths { are_reached, can_reach, only_reached, reach_continues }
 import ./steps {
   Step, Tick, are_in_order, are_linked, covers, fits, is_next, picking_goes_back, picks_fitting,
 }
-import ./vectors { Matrix, Vector, has_weight }
+import ./vectors { Matrix, Vector, has_weight, links }
+import ./visits {
+  are_timed, can_ever_reach, can_have_time, is_timed_only_if_reached, time_needs_reaching,
+}
 import ./weight { Weight, is_weight }
 
 // Why a call was refused. A call that's refused changes nothing.
@@ -49,6 +52,9 @@ pub type Filter {
   claim every step in @earlier { follows(@chain.chances, @first, step) }
   claim are_in_order(@earlier.items() + [@latest])
   claim are_linked(@chain.chances, @earlier.items() + [@latest])
+  claim every state, row in @time {
+    is_timed_only_if_reached(@chain.chances, @first.beliefs, row, state, @latest.tick - @first.tick)
+  }
 
 pub fn Filter.new(
   take start: Vector,
@@ -60,6 +66,8 @@ pub fn Filter.new(
   require chances.size == start.size, chances.all(row => row.size == chances.size)
   claim result.starts_with(old start, old chances, tick) and result.now == tick
   claim result.earlier_steps() == 0 and result.most_earlier_steps() == hindsight
+  claim result.has_no_time()
+    and result.timed_states() == if counts_time { result.size() } else { 0 }
 
   time = List.filled(if counts_time { start.size } else { 0 }, vectors.zeros(start.size))
   latest = Step { tick, evidence: vectors.ones(start.size), beliefs: start }
@@ -103,6 +111,15 @@ pub fn Filter.observe(edit self, tick: Int, likelihoods: [F64]) -> Outcome fails
     }
   }
 
+  claim if succeeds and result == :accepted {
+    every state in 0..@timed_states() {
+      every reached in 0..@size() {
+        @has_time(state, reached)
+          == ((old self).may_have_time(state, reached, tick) and likelihoods[reached] > 0.0)
+      }
+    }
+  }
+
   if tick < @latest.tick { fail :too_early(@latest.tick) }
   if likelihoods.find_where(number => not is_weight(number)) is some(at) {
     fail :bad_likelihood(at)
@@ -122,8 +139,9 @@ pub fn Filter.observe(edit self, tick: Int, likelihoods: [F64]) -> Outcome fails
   // Each path's time is weighed and normalized just as its probability is.
   total = vectors.total(joint)
   factors = evidence.map(weight => weight.divided_by(total))
-  @time = @time_until(tick).map(row => vectors.pairwise(row, factors))
+  time = @time_until(tick).map(row => vectors.pairwise(row, factors))
   @record(Step { tick, evidence, beliefs: vectors.normalized(joint) })
+  @time = time
   :accepted
 }
 
@@ -137,6 +155,7 @@ fn Filter.record(edit self, take step: Step) {
   proved require follows(@chain.chances, @first, step) and is_next(@chain.chances, @latest, step)
   claim @latest.tick == (old step).tick and identical(@latest.beliefs, (old step).beliefs)
   claim @has_same_model_as(old self) and @keeps_steps_of(old self) and @now == old @now
+  claim identical(@time, old @time)
 
   if step.tick == @latest.tick {
     prove every state in 0..@size() {
@@ -170,10 +189,39 @@ pub fn Filter.current(self) -> Vector {
   vectors.normalized(@predicted(@latest, @now))
 }
 
-pub fn Filter.expected_ticks(self) -> Vector { @time_until(@now).map(row => vectors.total(row)) }
+pub fn Filter.expected_ticks(self) -> Vector {
+  claim result.size == @timed_states()
+  claim every state in 0..result.size { has_weight(result, state) == @may_have_been_in(state) }
+  claim every state in 0..result.size {
+    if has_weight(result, state) { @was_ever_reachable(state) }
+  }
+
+  @time_until(@now).map(row => vectors.total(row))
+}
 
 fn Filter.time_until(self, tick: Tick) -> Matrix {
   require @latest.tick <= tick
+  spec past = @latest.tick - @first.tick
+  spec gap = tick - @latest.tick
+
+  claim result.size == @time.size and every state, row in result {
+    are_timed(@chain.chances, @latest.beliefs, @time[state], row, state, gap)
+  }
+
+  claim every state, row in result {
+    is_timed_only_if_reached(@chain.chances, @first.beliefs, row, state, past + gap)
+  } by {
+    time_needs_reaching(
+      @chain.chances,
+      @first.beliefs,
+      @latest.beliefs,
+      @time[state],
+      row,
+      state,
+      past,
+      gap,
+    )
+  }
 
   @chain.forward_time(@latest.beliefs, @time, tick - @latest.tick)
 }
@@ -310,6 +358,39 @@ pub spec fn Filter.was_possible(self, state: Int, tick: Int) -> Bool {
   }
 }
 
+// Whether it could be reached at any tick from the start up to, but not including, the current one.
+pub spec fn Filter.was_ever_reachable(self, state: Int) -> Bool {
+  can_ever_reach(@chain.chances, @first.beliefs, state, @now - @first.tick)
+}
+
+pub spec fn Filter.timed_states(self) -> Int { @time.size }
+
+// Whether time in a state has been counted for the paths that are in `reached` at the latest step.
+pub spec fn Filter.has_time(self, state: Int, reached: Int) -> Bool { links(@time, state, reached) }
+
+pub spec fn Filter.has_no_time(self) -> Bool {
+  every state in 0..@size() {
+    every reached in 0..@size() { not @has_time(state, reached) }
+  }
+}
+
+// Whether a path that's still possible, and is in `reached` at a tick, has spent time in a state.
+pub spec fn Filter.may_have_time(self, state: Int, reached: Int, tick: Int) -> Bool {
+  0 <= state < @time.size
+    and can_have_time(
+      @chain.chances,
+      @latest.beliefs,
+      @time[state],
+      state,
+      reached,
+      tick - @latest.tick,
+    )
+}
+
+pub spec fn Filter.may_have_been_in(self, state: Int) -> Bool {
+  any reached in 0..@size() { @may_have_time(state, reached, @now) }
+}
+
 pub spec fn Filter.starts_with(self, start: [Weight], chances: [Vector], tick: Int) -> Bool {
   identical(@chain.chances, chances)
     and identical(@first, @latest)
@@ -321,6 +402,7 @@ pub spec fn Filter.has_same_model_as(self, other: Filter) -> Bool {
   identical(@chain.chances, other.chain.chances)
     and identical(@first, other.first)
     and @hindsight == other.hindsight
+    and @time.size == other.time.size
 }
 
 // Whether they differ at most in the current tick, and in the leaps that they've prepared.

@@ -12,6 +12,8 @@ pub fn ones(size: Size) -> Vector { List.filled(size, one) }
 pub fn has_positive(weights: [Weight]) -> Bool { weights.any(weight => weight.is_positive()) }
 
 pub fn total(weights: [Weight]) -> Weight {
+  claim result.is_positive() == has_positive(weights)
+
   var sum = Weight.zero
   for weight in weights { sum = sum.plus(weight) }
   sum

@@ -1,7 +1,9 @@
 // What it means for a path to spend time in a state, in terms of single ticks. This is only for the
 // proofs.
 
-import ./paths { can_reach, has_path, paths_join, reach_splits, spans }
+import ./paths {
+  can_reach, has_path, only_reached, paths_join, reach_continues, reach_splits, spans,
+}
 import ./vectors { Vector, has_weight, leads_to, links }
 import ./weight { Weight }
 
@@ -134,5 +136,46 @@ pub proof fn time_splits(
     }
   } by {
     visits_join(chances, from, state, to, first, second)
+  }
+}
+
+// Whether a state can be reached at the start of any of this many ticks.
+pub spec fn can_ever_reach(chances: [Vector], start: [Weight], state: Int, ticks: Int) -> Bool {
+  any tick in 0..ticks { can_reach(chances, start, state, tick) }
+}
+
+// Whether a state has no time unless it could be reached.
+pub spec fn is_timed_only_if_reached(
+  chances: [Vector],
+  start: [Weight],
+  time: [Weight],
+  state: Int,
+  ticks: Int,
+) -> Bool {
+  can_ever_reach(chances, start, state, ticks)
+    or every to in 0..chances.size { not has_weight(time, to) }
+}
+
+// That stays true across a gap whose paths start from states that could be reached.
+pub proof fn time_needs_reaching(
+  chances: [Vector],
+  start: [Weight],
+  middle: [Weight],
+  before: [Weight],
+  after: [Weight],
+  state: Int,
+  first: Int,
+  second: Int,
+) {
+  require first >= 0, second >= 0, 0 <= state < chances.size
+  require only_reached(chances, start, middle, first)
+  require is_timed_only_if_reached(chances, start, before, state, first)
+  require are_timed(chances, middle, before, after, state, second)
+  claim is_timed_only_if_reached(chances, start, after, state, first + second)
+
+  prove every tick in 0..second {
+    if can_reach(chances, middle, state, tick) { can_reach(chances, start, state, first + tick) }
+  } by {
+    reach_continues(chances, start, middle, first, tick)
   }
 }
