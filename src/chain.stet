@@ -1,7 +1,9 @@
 // Carries beliefs across a gap of silent ticks, in time that grows with the logarithm of the gap.
 
+must only panic explicitly
+
 import ./paths { are_reached, are_sources, can_reach, has_path, paths_join, reach_splits, spans }
-import ./vectors { Matrix, Vector, has_weight, leads_to, links }
+import ./vectors { Matrix, Vector, has_no_dead_end, has_weight, is_square, leads_to, links }
 import ./visits { are_timed, can_have_time, can_visit, spans_visits, time_splits, visits_double }
 import ./weight { Weight }
 
@@ -15,9 +17,11 @@ type Leap {
   // empty if time isn't being counted.
   time: List<Matrix>,
 } where ticks >= 1
+  claim has_no_dead_end(@chances) and every time in @time { is_square(time, @chances.size) }
 
 // The leaps are of 1, 2, 4 and so on ticks.
 pub type Chain { pub readonly chances: Matrix, leaps: List<Leap> } where leaps.size >= 1
+  claim has_no_dead_end(@chances)
   claim @leaps[0].ticks == 1
   claim every leap in @leaps { spans(@chances, leap.chances, leap.ticks) }
   claim every leap in @leaps {
@@ -27,7 +31,7 @@ pub type Chain { pub readonly chances: Matrix, leaps: List<Leap> } where leaps.s
 
 // Takes the chances for one tick, with a row for each state that a tick can start in.
 pub fn Chain.new(take chances: Matrix, counts_time: Bool) -> Chain {
-  require chances.all(row => row.size == chances.size)
+  proved require has_no_dead_end(chances)
   claim identical(result.chances, old chances)
   claim result.timed_states() == if counts_time { result.chances.size } else { 0 }
 
@@ -76,6 +80,7 @@ pub fn Chain.prepare(edit self, gap: Int) {
 }
 
 fn Leap.doubled(self) -> Leap {
+  require @ticks <= Int.max_value() / 2
   claim result.ticks == @ticks * 2 and result.chances.size == @chances.size
   claim every from in 0..@chances.size {
     result.chances[from].size == @chances.size and every to in 0..@chances.size {
@@ -102,6 +107,7 @@ fn Leap.doubled(self) -> Leap {
 // `before` and the result are split by the state that the paths have reached.
 fn Leap.time_after(self, state: Size, weights: [Weight], before: [Weight]) -> Vector {
   require state < @time.size
+  proved require weights.size == @chances.size and before.size == @chances.size
   claim @adds_time(state, weights, before, result)
 
   var time = vectors.product(before, @chances)

@@ -6,7 +6,7 @@ import ./paths { are_reached, can_reach, only_reached, reach_continues }
 import ./steps {
   Step, Tick, are_in_order, are_linked, covers, fits, is_next, picking_goes_back, picks_fitting,
 }
-import ./vectors { Matrix, Vector, has_weight, links }
+import ./vectors { Matrix, Vector, has_no_dead_end, has_weight, links }
 import ./visits {
   are_timed, can_ever_reach, can_have_time, is_timed_only_if_reached, time_needs_reaching,
 }
@@ -63,7 +63,8 @@ pub fn Filter.new(
   hindsight: Size,
   counts_time: Bool,
 ) -> Filter {
-  require chances.size == start.size, chances.all(row => row.size == chances.size)
+  require chances.size == start.size
+  proved require has_no_dead_end(chances)
   claim result.starts_with(old start, old chances, tick) and result.now == tick
   claim result.earlier_steps() == 0 and result.most_earlier_steps() == hindsight
   claim result.has_no_time()

@@ -2,7 +2,7 @@
 
 must only panic explicitly
 
-import ./vectors { Matrix, Vector, has_weight, links }
+import ./vectors { Matrix, Vector, has_any_weight, has_no_dead_end, has_weight }
 import ./weight { Weight, is_weight }
 
 // Chances whose total is this close to 1 are taken to add up to 1. In floats, 0.7 + 0.2 + 0.1 falls
@@ -49,6 +49,8 @@ pub fn Model.new<State: Key + Copy + Owned + Shown>(
       and are_distinct(result.states)
       and result.start.size == result.states.size
       and result.chances.size == result.states.size
+      and has_any_weight(result.start)
+      and has_no_dead_end(result.chances)
   }
 
   claim if succeeds {
@@ -95,7 +97,9 @@ fn chances_from<State: Key + Copy + Owned + Shown>(
   proved require every change in changes { states.has(change.to) }
   proved require states.has(from)
   claim succeeds == (has_valid_changes(from, changes) and has_valid_total(from, changes))
-  claim if succeeds { is_row_for(from, result, states, changes) }
+  claim if succeeds {
+    is_row_for(from, result, states, changes) and has_any_weight(result)
+  }
 
   var chances = Map<State, F64>(), total = 0.0
   for at, change in changes {

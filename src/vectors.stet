@@ -1,5 +1,7 @@
 // Lists of weights, with one for each state, and square matrices of them.
 
+must only panic explicitly
+
 import ./weight { Weight, one }
 
 pub type Vector = List<Weight>
@@ -44,6 +46,8 @@ pub fn pairwise(a: [Weight], b: [Weight]) -> Vector {
 
 // Multiplies a row vector by a matrix.
 pub fn product(weights: [Weight], matrix: [Vector]) -> Vector {
+  require weights.size == matrix.size
+  proved require is_square(matrix, weights.size)
   claim result.size == weights.size
   claim every to in 0..result.size { result[to].is_positive() == leads_to(weights, matrix, to) }
 
@@ -54,6 +58,7 @@ pub fn product(weights: [Weight], matrix: [Vector]) -> Vector {
 
 pub fn add_product(edit sum: [Weight], weights: [Weight], matrix: [Vector]) {
   require weights.size == matrix.size
+  proved require is_square(matrix, sum.size)
   claim sum.size == old sum.size
   claim every to in 0..sum.size {
     sum[to].is_positive() == ((old sum)[to].is_positive() or leads_to(weights, matrix, to))
@@ -88,6 +93,19 @@ fn add_multiple(edit sum: [Weight], factor: Weight, row: [Weight]) {
 
 pub spec fn has_weight(weights: [Weight], state: Int) -> Bool {
   0 <= state < weights.size and weights[state] is :positive(_)
+}
+
+pub spec fn has_any_weight(weights: [Weight]) -> Bool {
+  any state in 0..weights.size { has_weight(weights, state) }
+}
+
+pub spec fn is_square(matrix: [Vector], size: Int) -> Bool {
+  matrix.size == size and every row in matrix { row.size == size }
+}
+
+// Whether a matrix is square, and gives every state somewhere to go.
+pub spec fn has_no_dead_end(matrix: [Vector]) -> Bool {
+  is_square(matrix, matrix.size) and every row in matrix { has_any_weight(row) }
 }
 
 pub spec fn links(matrix: [Vector], from: Int, to: Int) -> Bool {
