@@ -2,6 +2,9 @@
 
 pub module
 
+must only panic explicitly
+must terminate
+
 import ./src/filter { Filter }
 import ./src/model { Model, are_distinct, is_row_for, is_valid_model }
 import ./src/steps
@@ -42,7 +45,7 @@ pub type Tracker<State: Key + Copy + Owned> {
   states: List<State>,
   pub readonly settings: Settings,
   filter: Filter,
-}
+} where states.size == filter.state_count
   claim @states.size == @filter.size() and are_distinct(@states)
   claim @filter.most_earlier_steps() == @settings.hindsight
   claim @filter.timed_states() == if @settings.counts_time { @states.size } else { 0 }
@@ -179,6 +182,8 @@ pub fn Tracker.expected_ticks(self) -> Map<State, F64> {
 }
 
 fn Tracker.estimate(self, tick: Int, beliefs: [Weight]) -> Estimate<State> {
+  require beliefs.size == @states.size
+
   probabilities = @by_state(beliefs)
   Estimate { tick, state: confident_state(probabilities, @settings.confidence), probabilities }
 }

@@ -1,7 +1,5 @@
 // Carries beliefs across a gap of silent ticks, in time that grows with the logarithm of the gap.
 
-must only panic explicitly
-
 import ./paths { are_reached, are_sources, can_reach, has_path, paths_join, reach_splits, spans }
 import ./vectors { Matrix, Vector, has_no_dead_end, has_weight, is_square, leads_to, links }
 import ./visits { are_timed, can_have_time, can_visit, spans_visits, time_splits, visits_double }

@@ -2,11 +2,12 @@
 // positions.
 
 import ./chain { Chain }
-import ./paths { are_reached, can_reach, only_reached, reach_continues }
+import ./paths { are_reached, can_reach, only_reached, reach_continues, something_is_reached }
 import ./steps {
-  Step, Tick, are_in_order, are_linked, covers, fits, is_next, picking_goes_back, picks_fitting,
+  Step, Tick, any_fits, are_in_order, are_linked, covers, fits, is_next, picking_goes_back,
+  picks_fitting,
 }
-import ./vectors { Matrix, Vector, has_no_dead_end, has_weight, links }
+import ./vectors { Matrix, Vector, has_any_weight, has_no_dead_end, has_weight, links }
 import ./visits {
   are_timed, can_ever_reach, can_have_time, is_timed_only_if_reached, time_needs_reaching,
 }
@@ -32,6 +33,7 @@ pub type Outcome = accepted | impossible
 // The beliefs for `now` are worked out from the latest step when they're asked for, so that they
 // don't depend, even in their rounding, on how often the time was advanced.
 pub type Filter {
+  pub readonly state_count: Size,
   chain: Chain,
   // Only the claims read this. It is stored so that tests can still compare whole filters.
   first: Step,
@@ -45,7 +47,7 @@ pub type Filter {
   time: Matrix,
   pub readonly now: Tick,
 } where latest.tick <= now
-  claim @earlier.size <= @hindsight
+  claim @state_count == @chain.chances.size and @earlier.size <= @hindsight
   claim @time.size == @chain.timed_states()
     and every row in @time { row.size == @chain.chances.size }
   claim follows(@chain.chances, @first, @latest)
@@ -64,7 +66,7 @@ pub fn Filter.new(
   counts_time: Bool,
 ) -> Filter {
   require chances.size == start.size
-  proved require has_no_dead_end(chances)
+  proved require has_no_dead_end(chances) and has_any_weight(start)
   claim result.starts_with(old start, old chances, tick) and result.now == tick
   claim result.earlier_steps() == 0 and result.most_earlier_steps() == hindsight
   claim result.has_no_time()
@@ -73,6 +75,7 @@ pub fn Filter.new(
   time = List.filled(if counts_time { start.size } else { 0 }, vectors.zeros(start.size))
   latest = Step { tick, evidence: vectors.ones(start.size), beliefs: start }
   Filter {
+    state_count: chances.size,
     chain: Chain.new(chances, counts_time),
     first: latest,
     latest,
@@ -92,7 +95,7 @@ pub fn Filter.advance_to(edit self, tick: Int) fails Refusal {
 }
 
 pub fn Filter.observe(edit self, tick: Int, likelihoods: [F64]) -> Outcome fails Refusal {
-  require likelihoods.size == @latest.beliefs.size
+  require likelihoods.size == @state_count
   claim fails
     == (tick < (old self).latest_tick() or likelihoods.any(number => not is_weight(number)))
   claim if fails { identical(self, old self) } else { @now == max(old @now, tick) }
@@ -253,7 +256,18 @@ pub fn Filter.revised(self, tick: Int) -> Vector? {
   // The likelihood of all that was observed after this step's tick, given each state at that tick.
   // At the step that the tick falls in, it's given each state at the tick itself.
   var later = vectors.ones(@latest.beliefs.size)
+  proof something_is_reached(
+    @chain.chances,
+    @latest.beliefs,
+    max(@latest.tick, tick) - @latest.tick,
+  )
   for steps_back in 0..=@earlier.size {
+    invariant any_fits(
+      @chain.chances,
+      @steps(),
+      @earlier.size - steps_back,
+      max(@steps()[@earlier.size - steps_back].tick, tick),
+    )
     invariant steps_back == 0 or tick < @steps()[@earlier.size - steps_back + 1].tick
     invariant picks_fitting(
       @chain.chances,
@@ -298,7 +312,9 @@ fn Filter.predicted(self, step: Step, tick: Tick) -> Vector {
   proved require follows(@chain.chances, @first, step)
   claim are_reached(@chain.chances, step.beliefs, result, tick - step.tick)
   claim only_reached(@chain.chances, @first.beliefs, result, tick - @first.tick)
+  claim has_any_weight(result)
 
+  proof something_is_reached(@chain.chances, step.beliefs, tick - step.tick)
   proof reach_continues(
     @chain.chances,
     @first.beliefs,
@@ -313,6 +329,8 @@ fn Filter.predicted(self, step: Step, tick: Tick) -> Vector {
 
 spec fn follows(chances: [Vector], first: Step, step: Step) -> Bool {
   first.tick <= step.tick
+    and step.evidence.size == chances.size
+    and has_any_weight(step.beliefs)
     and only_reached(chances, first.beliefs, step.beliefs, step.tick - first.tick)
 }
 

@@ -1,7 +1,5 @@
 // Checks the states and changes that a user declares, and turns them into weights.
 
-must only panic explicitly
-
 import ./vectors { Matrix, Vector, has_any_weight, has_no_dead_end, has_weight }
 import ./weight { Weight, is_weight }
 

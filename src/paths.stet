@@ -1,6 +1,6 @@
 // What it means for a state to be reachable, in terms of single ticks. This is only for the proofs.
 
-import ./vectors { Vector, has_weight, links }
+import ./vectors { Vector, has_any_weight, has_no_dead_end, has_weight, links }
 import ./weight { Weight }
 
 // Whether `to` can be reached in exactly this many ticks from a state that has some weight, with
@@ -109,4 +109,13 @@ pub spec fn only_reached(chances: [Vector], before: [Weight], after: [Weight], t
   after.size == chances.size and every to in 0..chances.size {
     if has_weight(after, to) { can_reach(chances, before, to, ticks) }
   }
+}
+
+// If every state has somewhere to go, there's always some state that can be reached.
+pub proof fn something_is_reached(chances: [Vector], start: [Weight], ticks: Int) {
+  require has_no_dead_end(chances), start.size == chances.size, has_any_weight(start), ticks >= 0
+  decreases ticks
+  claim any to in 0..chances.size { can_reach(chances, start, to, ticks) }
+
+  if ticks > 0 { something_is_reached(chances, start, ticks - 1) }
 }

@@ -50,6 +50,10 @@ pub spec fn fits(chances: [Vector], steps: [Step], at: Int, state: Int, tick: In
     and goes_on(chances, steps, at + 1, state, tick)
 }
 
+pub spec fn any_fits(chances: [Vector], steps: [Step], at: Int, tick: Int) -> Bool {
+  any state in 0..chances.size { fits(chances, steps, at, state, tick) }
+}
+
 // Whether a path can go on from a state at a tick, through a possible state at each step from
 // `next`.
 spec fn goes_on(chances: [Vector], steps: [Step], next: Int, state: Int, tick: Int) -> Bool {
@@ -98,7 +102,9 @@ pub proof fn picking_goes_back(
   }
 
   require are_sources(chances, carried, weighed, steps[at].tick - tick)
+  require any_fits(chances, steps, at, steps[at].tick)
   claim picks_fitting(chances, steps, at - 1, carried, tick)
+  claim any_fits(chances, steps, at - 1, tick)
 
   (before, step) = (steps[at - 1], steps[at])
   prove every to in 0..chances.size {

@@ -1,7 +1,5 @@
 // Lists of weights, with one for each state, and square matrices of them.
 
-must only panic explicitly
-
 import ./weight { Weight, one }
 
 pub type Vector = List<Weight>
@@ -23,7 +21,7 @@ pub fn total(weights: [Weight]) -> Weight {
 
 // Scales the weights so that they add up to 1.
 pub fn normalized(weights: [Weight]) -> Vector {
-  require has_positive(weights)
+  proved require has_any_weight(weights)
   claim result.size == weights.size
   claim every state in 0..weights.size {
     result[state].is_positive() == weights[state].is_positive()

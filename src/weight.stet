@@ -4,8 +4,6 @@
 // If it became zero, its state would be ruled out for good, and a later observation that pointed to
 // it would be reported as impossible. So zero is a case of its own, which rounding never produces.
 
-must only panic explicitly
-
 const least_fraction = (1.0).ldexp(-64)
 const fraction_limit = (1.0).ldexp(64)
 const radix_bits = 128
