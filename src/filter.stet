@@ -184,23 +184,24 @@ fn Filter.record(edit self, take step: Step) {
 }
 
 pub fn Filter.current(self) -> Vector {
-  claim result.size == @size()
+  claim result.size == @state_count
   claim every state in 0..@size() { has_weight(result, state) == @is_plausible(state, @now) }
   claim every state in 0..@size() {
     if has_weight(result, state) { @is_reachable(state, @now) }
   }
 
-  vectors.normalized(@predicted(@latest, @now))
+  @sized(vectors.normalized(@predicted(@latest, @now)))
 }
 
 pub fn Filter.expected_ticks(self) -> Vector {
-  claim result.size == @timed_states()
+  proved require @timed_states() == @size()
+  claim result.size == @state_count
   claim every state in 0..result.size { has_weight(result, state) == @may_have_been_in(state) }
   claim every state in 0..result.size {
     if has_weight(result, state) { @was_ever_reachable(state) }
   }
 
-  @time_until(@now).map(row => vectors.total(row))
+  @sized(@time_until(@now).map(row => vectors.total(row)))
 }
 
 fn Filter.time_until(self, tick: Tick) -> Matrix {
@@ -241,8 +242,9 @@ pub fn Filter.tick_of(self, steps_back: Int) -> Int? {
 // none unless the tick is between the oldest step that's kept and now.
 pub fn Filter.revised(self, tick: Int) -> Vector? {
   claim (result is not none) == (@oldest_tick() <= tick <= @now)
+  claim if result is some(beliefs) { beliefs.size == @state_count }
   claim if result is some(beliefs) {
-    beliefs.size == @size() and every state in 0..@size() {
+    every state in 0..@size() {
       if has_weight(beliefs, state) { @is_reachable(state, tick) }
     }
   }
@@ -286,7 +288,7 @@ pub fn Filter.revised(self, tick: Int) -> Vector? {
         @was_possible(state, tick) == fits(@chain.chances, @steps(), at, state, tick)
       }
 
-      return vectors.normalized(vectors.pairwise(@predicted(step, tick), later))
+      return @sized(vectors.normalized(vectors.pairwise(@predicted(step, tick), later)))
     }
 
     previous_tick = try @tick_of(steps_back + 1)
@@ -298,6 +300,16 @@ pub fn Filter.revised(self, tick: Int) -> Vector? {
   }
 
   none
+}
+
+// Tracker is generic, so its guards are proved again in each program that imports it. This tells
+// them a result's size, so that they don't need the long proofs.
+fn Filter.sized(self, take weights: Vector) -> Vector {
+  require weights.size == @state_count
+  claim result.size == @state_count
+  claim identical(result, old weights)
+
+  weights
 }
 
 fn Filter.step(self, steps_back: Size) -> read Step {

@@ -7,6 +7,8 @@ import ./weight { Weight, is_weight }
 // short by 1e-16, which mustn't become a chance of staying in a state that's always left.
 const tolerance = 1e-12
 
+type Chance = F64 where 0.0 <= it <= 1.0
+
 // The chance that something in the state `from` is in the state `to` one tick later.
 pub data Change<State> { from: State, to: State, chance: F64 }
 
@@ -99,14 +101,13 @@ fn chances_from<State: Key + Copy + Owned + Shown>(
     is_row_for(from, result, states, changes) and has_any_weight(result)
   }
 
-  var chances = Map<State, F64>(), total = 0.0
+  var chances = Map<State, Chance>(), total = 0.0
   for at, change in changes {
     invariant every to in states {
       ((chances.get(to) else 0.0) > 0.0) == is_declared(from, to, changes[..at])
     }
 
     invariant every to: State { chances.has(to) == is_listed(from, to, changes[..at]) }
-    invariant every _, chance in chances { 0.0 <= chance <= 1.0 }
     invariant total >= 0.0
     invariant total == 0.0 or any to in states { is_declared(from, to, changes[..at]) }
     invariant has_valid_changes(from, changes[..at])
@@ -120,22 +121,23 @@ fn chances_from<State: Key + Copy + Owned + Shown>(
   }
 
   // What's left over is the chance of staying, unless that was declared too.
-  staying = left_over(total)
-  if staying != 0.0 {
-    if staying < 0.0 or chances.has(from) { fail :bad_total("{from}", total) }
+  staying = left_over(total) else fail :bad_total("{from}", total)
+  if staying > 0.0 {
+    if chances.has(from) { fail :bad_total("{from}", total) }
     chances[from] = staying
   }
 
   vectors.normalized(states.map(to => Weight.of(chances.get(to) else 0.0)))
 }
 
-// Returns how far a state's chances fall short of 1, which is negative if they're too large.
-fn left_over(total: F64) -> F64 {
-  proved require total >= 0.0
-  claim (result > 0.0) == is_under_one(total) and (result < 0.0) == is_over_one(total)
-  claim result <= 1.0 and (total > 0.0 or result > 0.0)
+// Returns how far a state's chances fall short of 1, or none if they're too large.
+fn left_over(total: F64) -> Chance? {
+  claim if total >= 0.0 { (result is none) == is_over_one(total) }
+  claim if result is some(chance) {
+    (chance > 0.0) == is_under_one(total) and (total > 0.0 or chance > 0.0)
+  }
 
-  if total.is_near(1.0, tolerance) { 0.0 } else { 1.0 - total }
+  if total.is_near(1.0, tolerance) { 0.0 } else { Chance.of(1.0 - total) }
 }
 
 // The claims are written in terms of these.
