@@ -61,15 +61,7 @@ pub fn Model.new<State: Key + Copy + Owned + Shown>(
     every at, from in result.states { is_row_for(from, result.chances[at], result.states, changes) }
   }
 
-  var states = List<State>(), start = Vector()
-  for (state, weight) in starting_weights {
-    if states.has(state) { fail :repeated_state("{state}") }
-    if not is_weight(weight) { fail :bad_starting_weight("{state}") }
-    states.push(state)
-    start.push(Weight.of(weight))
-  }
-
-  if not vectors.has_positive(start) { fail :no_starting_state }
+  (states, start) = checked_states(starting_weights)
   for change in changes {
     if not states.has(change.from) { fail :unknown_state("{change.from}") }
     if not states.has(change.to) { fail :unknown_state("{change.to}") }
@@ -77,16 +69,37 @@ pub fn Model.new<State: Key + Copy + Owned + Shown>(
 
   var chances = Matrix()
   for from in states { chances.push(chances_from(from, states, changes)) }
-  prove states == starting_weights.map(pair => pair.0)
-  prove are_distinct(states)
-  prove every pair in starting_weights { is_weight(pair.1) }
-  prove any pair in starting_weights { pair.1 > 0.0 }
-  prove every change in changes { states.has(change.from) and states.has(change.to) }
-  prove every from in states {
-    has_valid_changes(from, changes) and has_valid_total(from, changes)
+  Model { states, start: vectors.normalized(start), chances }
+}
+
+fn checked_states<State: Key + Copy + Owned + Shown>(
+  starting_weights: [(State, F64)],
+) -> (List<State>, Vector) fails ModelError {
+  claim succeeds == is_valid_start(starting_weights)
+  claim if succeeds {
+    result.0 == starting_weights.map(pair => pair.0)
+      and are_distinct(result.0)
+      and result.1.size == result.0.size
+      and has_any_weight(result.1)
+      and every at, pair in starting_weights { has_weight(result.1, at) == (pair.1 > 0.0) }
   }
 
-  Model { states, start: vectors.normalized(start), chances }
+  var states = List<State>(), start = Vector()
+  for at, (state, weight) in starting_weights {
+    // These save a long search, in each program that imports the package.
+    invariant states.size == at and start.size == at and are_distinct(states)
+    invariant every done, pair in starting_weights[..at] {
+      states[done] == pair.0 and is_weight(pair.1) and has_weight(start, done) == (pair.1 > 0.0)
+    }
+
+    if states.has(state) { fail :repeated_state("{state}") }
+    if not is_weight(weight) { fail :bad_starting_weight("{state}") }
+    states.push(state)
+    start.push(Weight.of(weight))
+  }
+
+  if not vectors.has_positive(start) { fail :no_starting_state }
+  (states, start)
 }
 
 fn chances_from<State: Key + Copy + Owned + Shown>(
@@ -147,13 +160,17 @@ pub spec fn is_valid_model<State: Key + Copy>(
   changes: [Change<State>],
 ) -> Bool {
   states = weights.map(pair => pair.0)
-  are_distinct(states)
-    and (every pair in weights { is_weight(pair.1) })
-    and (any pair in weights { pair.1 > 0.0 })
+  is_valid_start(weights)
     and (every change in changes { states.has(change.from) and states.has(change.to) })
     and every from in states {
       has_valid_changes(from, changes) and has_valid_total(from, changes)
     }
+}
+
+spec fn is_valid_start<State: Key>(weights: [(State, F64)]) -> Bool {
+  (any pair in weights { pair.1 > 0.0 }) and every at, pair in weights {
+    is_weight(pair.1) and every before in 0..at { weights[before].0 != pair.0 }
+  }
 }
 
 // Whether each change from a state has a chance from 0 to 1, and is listed only once.
