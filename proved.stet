@@ -1,8 +1,10 @@
 // This file is only here for its proofs, and the package's users can't import it. A generic
 // function is proved for the types and closures that it's given, so these give it the most general
-// ones.
+// ones. Unlike the `must` line in beliefs.stet, their claims also cover the code of std that's
+// called, and any `panic` that's added later.
 
 import ./beliefs { Change, Estimate, Outcome, Settings, Tracker }
+import ./src/weight { scale_overflowed }
 
 // The map can hold any likelihoods at all.
 pub fn observe_anything(
@@ -10,6 +12,8 @@ pub fn observe_anything(
   tick: Int,
   likelihoods: Map<Text, F64>,
 ) -> Outcome {
+  claim never panics except [scale_overflowed]
+
   tracker.observe(tick, state => likelihoods.get(state) else 0.0)
 }
 
@@ -20,11 +24,15 @@ pub fn ask_everything(
   tick: Int,
   steps_back: Int,
 ) -> (Estimate<Text>, Estimate<Text>?) {
+  claim never panics except [scale_overflowed]
+
   var tracker = Tracker<Text>.new(states, changes, settings)
   tracker.advance_to(tick)
   (tracker.current(), tracker.revised(steps_back))
 }
 
 pub fn count_time(tracker: Tracker<Text>) -> Map<Text, F64>? {
+  claim never panics except [scale_overflowed]
+
   if tracker.settings.counts_time { tracker.expected_ticks() } else { none }
 }
