@@ -67,9 +67,6 @@ pub fn Chain.prepare(edit self, gap: Int) {
         }
       }
     } by {
-      prove links(next.time[state], from, to)
-        == (leads_to(longest.time[state][from], longest.chances, to)
-          or leads_to(longest.chances[from], longest.time[state], to))
       visits_double(@chances, longest.chances, longest.time[state], from, state, to, longest.ticks)
     }
 

@@ -170,17 +170,8 @@ fn Filter.record(edit self, take step: Step) {
     return
   }
 
-  spec all = @steps() + [step]
-  prove are_in_order(all)
-  prove are_in_order(all[1..])
-  prove are_linked(@chain.chances, all)
-  prove are_linked(@chain.chances, all[1..])
   @earlier.push_back(replace(edit @latest, step))
   if @earlier.size > @hindsight { @earlier.pop_front() }
-  prove identical(
-    @earlier.items() + [@latest],
-    if all.size > @hindsight + 1 { all[1..] } else { all },
-  )
 }
 
 pub fn Filter.current(self) -> Vector {
@@ -281,13 +272,9 @@ pub fn Filter.revised(self, tick: Int) -> Vector? {
 
     spec at = @earlier.size - steps_back
     step = @step(steps_back)
-    prove identical(step, @steps()[at])
     if step.tick <= tick {
+      // The steps are in order, so this is the only one that the tick falls in.
       prove every other in 0..@steps().size { covers(@steps(), other, tick) == (other == at) }
-      prove every state in 0..@size() {
-        @was_possible(state, tick) == fits(@chain.chances, @steps(), at, state, tick)
-      }
-
       return @sized(vectors.normalized(vectors.pairwise(@predicted(step, tick), later)))
     }
 

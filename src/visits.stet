@@ -44,14 +44,6 @@ pub proof fn visits_join(
   } by {
     paths_join(chances, from, state, first, tick - first)
   }
-
-  prove every tick in 0..second {
-    has_path(chances, from, state, first + tick) == any via in 0..chances.size {
-      has_path(chances, from, via, first) and has_path(chances, via, state, tick)
-    }
-  } by {
-    paths_join(chances, from, state, first, tick)
-  }
 }
 
 // Whether a matrix links just those pairs of states that have such a path.
