@@ -1,6 +1,6 @@
 // This file is only here for its proofs, and the package's users can't import it. A generic
 // function is proved for the types and closures that it's given, so these give it the most general
-// ones. Unlike the `must` line in beliefs.stet, their claims also cover the code of std that's
+// ones. Unlike the `must` lines in beliefs.stet, their claims also cover the code of std that's
 // called, and any `panic` that's added later.
 
 import ./beliefs { Change, Estimate, Outcome, Settings, Tracker }
@@ -13,6 +13,7 @@ pub fn observe_anything(
   likelihoods: Map<Text, F64>,
 ) -> Outcome {
   claim never panics except [scale_overflowed]
+  claim terminates
 
   tracker.observe(tick, state => likelihoods.get(state) else 0.0)
 }
@@ -25,6 +26,7 @@ pub fn ask_everything(
   steps_back: Int,
 ) -> (Estimate<Text>, Estimate<Text>?) {
   claim never panics except [scale_overflowed]
+  claim terminates
 
   var tracker = Tracker<Text>.new(states, changes, settings)
   tracker.advance_to(tick)
@@ -33,6 +35,7 @@ pub fn ask_everything(
 
 pub fn count_time(tracker: Tracker<Text>) -> Map<Text, F64>? {
   claim never panics except [scale_overflowed]
+  claim terminates
 
   if tracker.settings.counts_time { tracker.expected_ticks() } else { none }
 }
