@@ -79,15 +79,35 @@ With n states, crossing a gap takes about n² operations for each bit that's set
 
 ## What's proved
 
-These hold for any model and any sequence of calls, provided that the calls return. The proofs are checked with states of type Text.
-- A state that can't be reached at a tick has a probability of exactly zero there, in both current and revised estimates. Reaching it takes a starting weight above 0, and a chance above 0 for each tick on the way. Moving to another state has such a chance exactly when you declared one. Working out the chance of staying is only tested.
-- A current probability is zero only if the model and the accepted observations rule its state out, however long the gaps are.
-- An observation is reported as impossible exactly when its likelihood is 0 in every state that's still possible at its tick. It then changes only the current tick, and leaves the beliefs, the kept steps and the time that's been counted as they were.
-- A state is named exactly when its probability is above the threshold and above every other state's.
-- `observe` and `advance_to` fail in just the cases above, and a call that fails changes nothing.
+These hold for any model and any sequence of calls. The proofs are checked with states of type Text, and with a likelihood function that may give any number for each state. They say which numbers are zero, and not what the others are.
+
+- **No call panics or runs forever,** apart from the two checks at run time below. That doesn't cover running out of memory, or your own code, such as your likelihood function.
+- **A model is accepted exactly when it's valid.** Its states are distinct, and their weights are finite, not negative and not all 0. Each change is between declared states, is listed once and has a chance from 0 to 1. Each state's chances add up to within 1e-12 of 1, or to less if its chance of staying isn't listed. They're added as F64s, in the order that you gave them.
+- **A state that can't be reached at a tick has a probability of exactly zero there,** in both current and revised estimates. If it couldn't be reached at any tick before the current one, its expected time is exactly zero too. Reaching it takes a starting weight above 0, and a chance above 0 for each tick on the way. A move has such a chance exactly when you declared one above 0, or it's a stay and the state's chances fall short of 1 by more than 1e-12.
+- **A probability, current or revised, is zero exactly when the model and the accepted observations rule its state out** at that tick, however long the gaps are. An expected time is zero exactly when no path that they allow has spent a tick in its state.
+- **Hindsight reaches exactly as far as you set it.** The latest step is kept, with the `hindsight` steps before it, or all of them if there are fewer. `revised` answers for just those steps, and `revised_at` for just the ticks from the oldest of them to the current one.
+- **An observation is reported as impossible exactly when** its likelihood is 0 in every state that's still possible at its tick. It then changes only the current tick, and leaves the beliefs, the kept steps and the time that's been counted as they were.
+- **A state is named exactly when** its probability is above the threshold and above every other state's.
+- **`observe` and `advance_to` fail in just the cases under Calls,** and a call that fails changes nothing.
+
+Your own `stet prove` or `stet release` repeats the proofs that the package's guards rely on, for your type of state. That takes a few seconds the first time.
+
+## What's checked at run time
+
+- `expected_ticks` panics if you turned `counts_time` off.
+- The tracker panics if the 128-bit exponent of one of its numbers overflows. This is the one call of `panic` that `stet add` reports. By an estimate that isn't proved, it would take more than 2^120 observations.
 
 ## What's only tested
 
-- The values of the probabilities that aren't zero, what hindsight rules out, how far back it reaches, and all of the expected times. They're compared with the textbook algorithm on generated models of three states, to 12 digits and with zeros matched exactly. On extreme chances and gaps of up to 2^62 ticks, generated tests check only their totals, and a few cases are checked against formulas.
-- Which models are refused.
-- That calls don't panic. The sizes of lists, the ranges of numbers, and that some state is always possible are checked at run time.
+- **The values of the probabilities and expected times that aren't zero.** Generated models of 1 to 6 states are compared with three references, to 12 digits:
+
+  | Reference | Models and gaps | What's compared |
+  |-|-|-|
+  | The textbook algorithm, a tick at a time | Up to 240 ticks in all, from any starting tick | Every answer |
+  | A sum over the number of changes | Chances down to about 2^-65, and gaps of up to about 2^63 ticks in which a few changes are expected | Current and revised probabilities and expected times, after each of three observations |
+  | The cycle that a model settles into | Chances of 1/16 or more, and a silence of 2^24 to 2^63 ticks | Current probabilities, to within 1e-36 if they're tiny, and expected times |
+
+  With chances and likelihoods near the ends of an F64's range, generated tests check only the totals, and a few cases are checked against formulas.
+- The default settings.
+- Which `ModelError` or `Refusal` a call fails with, and what it names.
+- That a long silence doesn't take long. The times under Cost were measured by hand.
