@@ -146,6 +146,30 @@ test "of several states above a low threshold, the likeliest is named unless it'
   expect named([4.0, 2.0, 4.0], 0.0) is none
 }
 
+// A cat wanders among three rooms with no preference, so silence leaves them equally likely.
+fn new_cat(settings: Settings) -> Tracker<Int> {
+  var changes = List<Change<Int>>()
+  for from in 0..3 {
+    for doors in 1..=2 {
+      changes.push(Change { from, to: (from + doors) % 3, chance: 0.01 })
+    }
+  }
+
+  Tracker<Int>.new([(0, 1.0), (1, 1.0), (2, 1.0)], changes, settings)
+}
+
+test "rounding doesn't break a tie" {
+  var cat = new_cat(Settings { confidence: each(0.5, 0.4) })
+  expect cat.observe(each(0..30), room => [1.0, 0.0, 1.0][room]) == :accepted
+  expect cat.current().state is none
+}
+
+test "rounding doesn't lift a state over the threshold" {
+  var cat = new_cat(Settings { confidence: 0.95 })
+  expect cat.observe(each(0..30), room => [1.0, 1.0, 38.0][room]) == :accepted
+  expect cat.current().state is none
+}
+
 test "a state stops being named as silence wears the confidence away" {
   var pump = new_pump(Settings { confidence: 0.7 })
   for (tick, state) in [(1, some(Pump.healthy)), (2, none), (20, some(Pump.broken))] {
