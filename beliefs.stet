@@ -250,6 +250,12 @@ spec fn stands_out<State: Key>(
   confidence: F64,
 ) -> Bool {
   probabilities.get(state) is some(probability)
-    and probability > confidence
-    and every other, rival in probabilities { other == state or rival < probability }
+    and clears(probability, confidence)
+    and every other, rival in probabilities { other == state or clears(probability, rival) }
+}
+
+// This spells out the 1e-9 that the README promises, so that a change to `margin` breaks a proof.
+spec fn clears(probability: F64, level: F64) -> Bool {
+  lead = probability - level
+  probability > level and (lead > 1e-9 or lead > 1.0 - probability)
 }
