@@ -3,7 +3,7 @@
 ## Open questions about the spec
 - **What is "the expected time spent in each state"?** It's taken to be the ticks spent there since the start, given every observation so far. It could also mean how long a typical stay lasts, but that's just 1 divided by the chance of leaving, and needs no observations.
 - **What is a "step" back?** It's taken to be a tick that had an accepted observation, or the start. The silent ticks between those steps can be asked about too, so counting back in ticks also works.
-- **Does a probability that equals the threshold "pass" it?** No, it has to be above it. That's the reading that names fewer states.
+- **Does a probability that equals the threshold "pass" it?** No, it has to be above it, by the margin for rounding that the README gives. That's the reading that names fewer states.
 - **Which states are "plausible"?** All those whose probability isn't exactly zero, however small it is.
 - **Does time pass for an impossible observation?** Yes. The beliefs are "unchanged by it", so they become what silence until its tick would have made them.
 

@@ -87,7 +87,7 @@ These hold for any model and any sequence of calls. The proofs are checked with 
 - **A probability, current or revised, is zero exactly when the model and the accepted observations rule its state out** at that tick, however long the gaps are. An expected time is zero exactly when no path that they allow has spent a tick in its state.
 - **Hindsight reaches exactly as far as you set it.** The latest step is kept, with the `hindsight` steps before it, or all of them if there are fewer. `revised` answers for just those steps, and `revised_at` for just the ticks from the oldest of them to the current one.
 - **An observation is reported as impossible exactly when** its likelihood is 0 in every state that's still possible at its tick. It then changes only the current tick, and leaves the beliefs, the kept steps and the time that's been counted as they were.
-- **A state is named exactly when** its probability is above the threshold and above every other state's.
+- **A state is named exactly when** the probability that's returned for it leads the threshold, and every other state's, by more than 1e-9. That margin is there so that rounding doesn't break a tie. Within 1e-9 of 1, a probability only has to lead by more than it falls short of 1.
 - **`observe` and `advance_to` fail in just the cases under Calls,** and a call that fails changes nothing.
 
 Your own `stet prove` or `stet release` repeats the proofs that the package's guards rely on, for your type of state. That takes a few seconds the first time.

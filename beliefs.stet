@@ -37,7 +37,8 @@ pub data Estimate<State: Key> {
   tick: Int,
   // Has every state, in the order that they were declared.
   probabilities: Map<State, F64>,
-  // The likeliest state, or none if it's tied with another or isn't above the threshold.
+  // The likeliest state, or none if it's tied with another or isn't above the threshold. A lead
+  // that's small enough to be rounding doesn't count.
   state: State?,
 }
 
@@ -192,13 +193,24 @@ fn confident_state<State: Key + Copy>(probabilities: Map<State, F64>, confidence
   claim is_verdict(result, probabilities, confidence)
 
   for state, probability in probabilities {
-    if probability > confidence
-        and probabilities.all((other, rival) => other == state or rival < probability) {
+    if is_clearly_above(probability, confidence)
+        and probabilities.all(
+          (other, rival) => other == state or is_clearly_above(probability, rival)
+        ) {
       return state
     }
   }
 
   none
+}
+
+// Probabilities that are really equal come out about 1e-16 apart, and that can grow with each
+// observation. A lead has to be larger than this to count.
+const margin = 1e-9
+
+// The margin shrinks as a probability nears 1, so that any threshold can still be passed.
+fn is_clearly_above(probability: F64, level: F64) -> Bool {
+  probability > level and probability - level > min(margin, 1.0 - probability)
 }
 
 fn Tracker.by_state(self, weights: [Weight]) -> Map<State, F64> {

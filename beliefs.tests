@@ -136,8 +136,10 @@ fn named(weights: [F64; 3], confidence: Confidence) -> Text? {
 }
 
 test "a state is named only if it's above the threshold" {
-  expect named([1.0, 6.0, 1.0], (0.75).nextafter(0.0)) == "b"
-  expect named([1.0, 6.0, 1.0], 0.75) is none
+  expect named([1.0, 6.0, 1.0], 0.75 - 1.01e-9) == "b"
+  expect named([1.0, 6.0, 1.0], each(0.75 - 0.99e-9, (0.75).nextafter(0.0), 0.75)) is none
+  expect named([0.0, 1e-13, 1.0], 1.0 - 1e-12) == "c"
+  expect named([0.0, 1e-12, 1.0], 1.0 - 1e-12) is none
   expect named([0.0, 0.0, 1.0], (1.0).nextafter(0.0)) == "c"
 }
 
