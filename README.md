@@ -107,7 +107,8 @@ Your own `stet prove` or `stet release` repeats the proofs that the package's gu
   | A sum over the number of changes | Chances down to about 2^-65, and gaps of up to about 2^63 ticks in which a few changes are expected | Current and revised probabilities and expected times, after each of three observations |
   | The cycle that a model settles into | Chances of 1/16 or more, and a silence of 2^24 to 2^63 ticks | Current probabilities, to within 1e-36 if they're tiny, and expected times |
 
-  With chances and likelihoods near the ends of an F64's range, generated tests check only the totals, and a few cases are checked against formulas.
+  With starting weights, chances and likelihoods near the ends of an F64's range, models of 3 states are compared with a sum over their histories, to 10 digits, for up to 6 ticks. After longer gaps, generated tests check only their totals, and a few cases are checked against formulas.
+- That the margin of 1e-9 keeps rounding from naming a state, in models whose exact probabilities are known.
 - The default settings.
 - Which `ModelError` or `Refusal` a call fails with, and what it names.
 - That a long silence doesn't take long. The times under Cost were measured by hand.

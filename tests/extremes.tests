@@ -1,5 +1,5 @@
-// Runs the package on numbers and gaps that plain floats couldn't follow, where only the totals can
-// be checked.
+// Runs the package on numbers and gaps that plain floats couldn't follow. Over a few ticks, the
+// values are checked in logarithms, and over more, only their totals.
 
 import beliefs { Change, Estimate, Settings, Tracker }
 
@@ -17,6 +17,18 @@ table Number | value: F64 {
 type Doublings = Int where 0 <= it <= 62
 type Sightings = List<(Doublings, [Number; 3])> where it.size <= 6
 
+fn changes_of(leaving: [[Number; 2]; 3]) -> List<Change<Int>> {
+  var changes = List<Change<Int>>()
+  for from, chances in leaving {
+    for offset, chance in chances {
+      // A state has two changes, so neither may be more than a half.
+      changes.push(Change { from, to: (from + offset + 1) % 3, chance: min(chance.value, 0.5) })
+    }
+  }
+
+  changes
+}
+
 fn adds_up(numbers: Map<Int, F64>, total: F64) -> Bool {
   numbers.all((_, number) => number >= 0.0) and numbers.values().sum().is_near(total, total * 1e-12)
 }
@@ -29,14 +41,7 @@ test "probabilities add up to 1, and times to the ticks that have passed" (
   leaving: [[Number; 2]; 3],
   sightings: Sightings,
 ) {
-  var changes = List<Change<Int>>()
-  for from, chances in leaving {
-    for offset, chance in chances {
-      // A state has two changes, so neither may be more than a half.
-      changes.push(Change { from, to: (from + offset + 1) % 3, chance: min(chance.value, 0.5) })
-    }
-  }
-
+  changes = changes_of(leaving)
   var tracker = Tracker<Int>.new([(0, 1.0), (1, 5e-324), (2, 0.0)], changes), now = 0
   for (doublings, likelihoods) in sightings {
     gap = min((1 << doublings) - 1, Int.max_value() - now)
@@ -59,4 +64,85 @@ test "a long run doesn't drift" {
 
   expect is_sensible(tracker.current()) and adds_up(tracker.expected_ticks(), 60_000.0)
   expect tracker.revised(20_000) is some(start) and start.tick == 0 and is_sensible(start)
+}
+
+// A history has the state at each tick. One that can't happen is left out.
+data History { states: List<Int>, log_weight: F64 }
+
+fn History.last(self) -> Int { @states[@states.size - 1] }
+
+fn one_tick_on(histories: [History], changes: [Change<Int>]) -> List<History> {
+  var longer = List<History>()
+  for history in histories {
+    from = history.last()
+    var moves = changes.filter(change => change.from == from)
+    moves.push(Change { from, to: from, chance: 1.0 - moves.map(change => change.chance).sum() })
+    for move in moves {
+      if move.chance == 0.0 { continue }
+      log_weight = history.log_weight + move.chance.ln()
+      longer.push(History { states: history.states + [move.to], log_weight })
+    }
+  }
+
+  longer
+}
+
+fn weighed(histories: [History], weights: [Number]) -> List<History> {
+  histories.filter(history => weights[history.last()] != :nothing).map(history => {
+    History { ..history, log_weight: history.log_weight + weights[history.last()].value.ln() }
+  })
+}
+
+// Expects each state's number to be the mean, over the histories, of how many of the ticks from
+// `first` up to `end` are spent in it. Logarithms this large leave about 11 digits.
+fn expect_means(actual: Map<Int, F64>, histories: [History], first: Int, end: Int) {
+  likeliest = histories.max_by(history => history.log_weight) else panic("some history is left")
+  var sums = [0.0; 3], is_visited = [false; 3], total = 0.0
+  for history in histories {
+    weight = (history.log_weight - likeliest.log_weight).exp()
+    total += weight
+    for state in history.states[first..end] {
+      sums[state] += weight
+      is_visited[state] = true
+    }
+  }
+
+  for state, sum in sums {
+    mean = if is_visited[state] { max(sum / total, F64.smallest_normal()) } else { 0.0 }
+    expect actual[state].is_near(mean, mean * 1e-10)
+  }
+}
+
+type ShortGap = Int where 0 <= it <= 2
+
+test "over a few ticks, every value agrees with the sum over the histories" (
+  start: [Number; 3],
+  leaving: [[Number; 2]; 3],
+  sightings: [(ShortGap, [Number; 3]); 3],
+) {
+  changes = changes_of(leaving)
+  states = List.filled_by(3, state => (Int(state), start[state].value))
+  var histories =
+    weighed(List.filled_by(3, state => History { states: [state], log_weight: 0.0 }), start)
+  if histories.is_empty() {
+    expect Tracker<Int>.new(states, changes) fails :no_starting_state
+    return
+  }
+
+  var tracker = Tracker<Int>.new(states, changes), now = 0
+  for (gap, likelihoods) in sightings {
+    now += gap
+    for _ in 0..gap { histories = one_tick_on(histories, changes) }
+    fitting = weighed(histories, likelihoods)
+    outcome = tracker.observe(now, state => likelihoods[state].value)
+    expect (outcome == :impossible) == fitting.is_empty()
+    if not fitting.is_empty() { histories = fitting }
+
+    expect_means(tracker.current().probabilities, histories, now, now + 1)
+    expect_means(tracker.expected_ticks(), histories, 0, now)
+    for tick in 0..=now {
+      estimate = tracker.revised_at(tick) else panic("three steps are within the hindsight")
+      expect_means(estimate.probabilities, histories, tick, tick + 1)
+    }
+  }
 }
