@@ -1,6 +1,10 @@
 fn weights_of(numbers: [F64]) -> Vector { numbers.map(number => Weight.of(number)) }
 
-fn chain_of(rows: [List<F64>]) -> Chain { Chain.new(rows.map(row => weights_of(row)), false) }
+fn chain_of(rows: [List<F64>]) -> Chain {
+  require rows.all(row => row.size == rows.size and row.any(chance => chance > 0.0))
+
+  Chain.new(rows.map(row => weights_of(row)), false)
+}
 
 fn after(rows: [List<F64>], start: [F64], gap: Int) -> List<F64> {
   var chain = chain_of(rows)
