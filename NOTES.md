@@ -6,6 +6,8 @@
 - **Does a probability that equals the threshold "pass" it?** No, it has to be above it, by the margin for rounding that the README gives. That's the reading that names fewer states.
 - **Which states are "plausible"?** All those whose probability isn't exactly zero, however small it is.
 - **Does time pass for an impossible observation?** Yes. The beliefs are "unchanged by it", so they become what silence until its tick would have made them.
+- **Should time be counted by default?** It is, since the spec lists it among the answers, though a few hundred states then need gigabytes. With `counts_time` off, `expected_ticks` panics, as for any caller's mistake. It could return none instead, which every caller would have to unwrap.
+- **Is an observation that's all but impossible accepted?** Yes, with no warning, though after a vast gap rounding can then decide the probabilities, and so name a state. The README has an example. Keeping more digits in the jumps would put that off, and slow every jump.
 
 ## Rules that must always hold
 1. A state that can't be reached has a probability of exactly zero.

@@ -44,7 +44,7 @@ demo/main.stet is a longer example. Build it with `stet build demo/main.stet -o 
 
 | Call | What it does |
 |-|-|
-| `Tracker<State>.new(states, changes, settings)` | Takes each state with its starting weight, and the chances of changing in one tick. A state can be a case of your own type, a Text or a number. It fails with a `ModelError` that names what's wrong. |
+| `Tracker<State>.new(states, changes, settings)` | Takes each state with its starting weight, and the chances of changing in one tick. A state can be a case of your own type, a Text or an integer. It fails with a `ModelError` that names what's wrong. |
 | `observe(tick, likelihood_in)` | Takes in an observation, as a function that says how likely it would be in each state. It returns `:accepted`, or `:impossible` if no state that's still possible could have produced it. Then time passes as if nothing had been observed. |
 | `advance_to(tick)` | Lets time pass in silence. To forecast, advance a copy. |
 | `current()` | Returns an `Estimate`: the `tick`, each state's `probabilities`, and the `state` that's above your threshold, if any. |
@@ -60,7 +60,7 @@ demo/main.stet is a longer example. Build it with `stet build demo/main.stet -o 
 | `counts_time` | true | Turn it off if you have many states and don't need `expected_ticks`, which then panics. |
 
 - A change that isn't listed never happens, and what a state's changes leave over is its chance of staying. If you list that too, as a change from the state to itself, its chances have to add up to 1.
-- Starting weights and likelihoods needn't add up to 1, since only their ratios matter. If your densities could underflow to 0, subtract the largest log density from each before you call `exp`.
+- Starting weights and likelihoods needn't add up to 1, since only their ratios matter. If your densities could underflow to 0, subtract the largest log density from each before you call `exp`, and then raise each result to at least `F64.smallest_normal()`. Otherwise one wild reading can still give a likelihood of 0, which rules its state out.
 - A probability is 0 only if its state is ruled out. The tracker's own numbers have a far wider range than an F64, so a state can come back from any amount of evidence against it.
 - `observe` fails with a `Refusal` if its tick is before the latest step's, or a likelihood is negative or isn't finite. `advance_to` fails if its tick is before the current one.
 
@@ -76,6 +76,8 @@ With n states, crossing a gap takes about n² operations for each bit that's set
 | 100 | true | 10 s | 70 ms |
 | 100 | false | 55 ms | 0.7 ms |
 | 1,000 | false | 56 s | 70 ms |
+
+`Tracker.new` goes through the changes once for each state, which took 9 s for 1,000 Text states with every change listed. If time is counted, it also sets aside n³ numbers, however few the changes are. That was 670 MB for 300 states, and would be over 20 GB for 1,000, so turn `counts_time` off for a model of that size.
 
 ## What's proved
 
@@ -108,6 +110,8 @@ Your own `stet prove` or `stet release` repeats the proofs that the package's gu
   | The cycle that a model settles into | Chances of 1/16 or more, and a silence of 2^24 to 2^63 ticks | Current probabilities, to within 1e-36 if they're tiny, and expected times |
 
   With starting weights, chances and likelihoods near the ends of an F64's range, models of 3 states are compared with a sum over their histories, to 10 digits, for up to 6 ticks. After longer gaps, generated tests check only their totals, and a few cases are checked against formulas.
+
+  Fewer digits are right after an observation that the model made all but impossible. If states that are left with a chance of 1/8 in each tick are seen to have lasted for 10^9 ticks, about 9 digits of the split between them are right. After 2^62 ticks, none are.
 - That the margin of 1e-9 keeps rounding from naming a state, in models whose exact probabilities are known.
 - The default settings.
 - Which `ModelError` or `Refusal` a call fails with, and what it names.
