@@ -130,12 +130,18 @@ pub fn Filter.observe(edit self, tick: Int, likelihoods: [F64]) -> Outcome fails
   }
 
   @reach(tick)
-  evidence = likelihoods.map(number => Weight.of(number))
+  @take_in(tick, likelihoods.map(number => Weight.of(number)))
+}
+
+// Takes in evidence for the latest step's tick, or for one after it.
+fn Filter.take_in(edit self, tick: Tick, take evidence: Vector) -> Outcome {
+  require @latest.tick <= tick <= @now, evidence.size == @state_count
+
   joint = vectors.pairwise(@predicted(@latest, tick), evidence)
 
   // Stating this once saves the prover a long search.
   prove every state in 0..@size() {
-    has_weight(joint, state) == ((old self).is_plausible(state, tick) and likelihoods[state] > 0.0)
+    has_weight(joint, state) == (@is_plausible(state, tick) and has_weight(evidence, state))
   }
 
   if not vectors.has_positive(joint) { return :impossible }
@@ -244,17 +250,26 @@ pub fn Filter.revised(self, tick: Int) -> Vector? {
     every state in 0..@size() { has_weight(beliefs, state) == @was_possible(state, tick) }
   }
 
-  if tick > @now { return none }
+  if @step(@earlier.size).tick <= tick <= @now { @sized(@smoothed(tick)) } else { none }
+}
+
+// Runs the backward pass from the latest step to a tick, and returns the probabilities there.
+fn Filter.smoothed(self, tick: Tick) -> Vector {
+  proved require @steps()[0].tick <= tick
+  claim only_reached(@chain.chances, @first.beliefs, result, tick - @first.tick)
+  claim every state in 0..@size() { has_weight(result, state) == @was_possible(state, tick) }
 
   // The likelihood of all that was observed after this step's tick, given each state at that tick.
   // At the step that the tick falls in, it's given each state at the tick itself.
-  var later = vectors.ones(@latest.beliefs.size)
+  var later = vectors.ones(@latest.beliefs.size), steps_back = 0
   proof something_is_reached(
     @chain.chances,
     @latest.beliefs,
     max(@latest.tick, tick) - @latest.tick,
   )
-  for steps_back in 0..=@earlier.size {
+  while tick < @step(steps_back).tick {
+    decreases @earlier.size - steps_back
+    invariant 0 <= steps_back <= @earlier.size
     invariant any_fits(
       @chain.chances,
       @steps(),
@@ -272,21 +287,20 @@ pub fn Filter.revised(self, tick: Int) -> Vector? {
 
     spec at = @earlier.size - steps_back
     step = @step(steps_back)
-    if step.tick <= tick {
-      // The steps are in order, so this is the only one that the tick falls in.
-      prove every other in 0..@steps().size { covers(@steps(), other, tick) == (other == at) }
-      return @sized(vectors.normalized(vectors.pairwise(@predicted(step, tick), later)))
-    }
-
-    previous_tick = try @tick_of(steps_back + 1)
-    gap = step.tick - max(previous_tick, tick)
+    gap = step.tick - max(@step(steps_back + 1).tick, tick)
     weighed = vectors.pairwise(later, step.evidence)
     carried = @chain.backward(weighed, gap)
     proof picking_goes_back(@chain.chances, @steps(), at, later, weighed, carried, step.tick - gap)
     later = carried
+    steps_back += 1
   }
 
-  none
+  // The steps are in order, so this is the only one that the tick falls in.
+  prove every at in 0..@steps().size {
+    covers(@steps(), at, tick) == (at == @earlier.size - steps_back)
+  }
+
+  vectors.normalized(vectors.pairwise(@predicted(@step(steps_back), tick), later))
 }
 
 // Tracker is generic, so its guards are proved again in each program that imports it. This tells
