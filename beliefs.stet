@@ -30,6 +30,9 @@ pub data Settings {
   // Whether `expected_ticks` can be called. It multiplies the time and memory that a tracker needs
   // by about its number of states.
   counts_time: Bool = true,
+  // How many ticks before the latest step an observation may be for. The steps within it are kept,
+  // whatever the hindsight.
+  allowed_lateness: Tick = 0,
 }
 
 // What's believed about one tick.
@@ -78,24 +81,27 @@ pub fn Tracker.new<State: Key + Copy + Owned + Shown>(
   }
 
   checked = Model<State>.new(states, changes)
-  Settings { start_tick, hindsight, counts_time, .. } = settings
+  Settings { start_tick, hindsight, allowed_lateness, counts_time, .. } = settings
   Tracker {
     states: checked.states,
     settings,
-    filter: Filter.new(checked.start, checked.chances, start_tick, hindsight, counts_time),
+    filter: Filter.new(
+      checked.start, checked.chances, start_tick, hindsight, allowed_lateness, counts_time,
+    ),
   }
 }
 
 // Takes in an observation, as how likely it would be in each state. Only the likelihoods' ratios
 // matter, so they may be densities. If it's impossible, time passes as though nothing was observed.
 //
-// The tick can't be before that of the last accepted observation. It can be before the current one.
+// The tick can be before the current one, and before the latest step's by up to the allowed
+// lateness, but not before the start. The answers are then as if it had arrived in order.
 pub fn Tracker.observe(edit self, tick: Int, likelihood_in: fn(State) -> F64) -> Outcome
     fails Refusal {
   spec before = (old self).filter
 
   claim fails
-    == (tick < before.latest_tick() or any state in @states { not is_weight(likelihood_in(state)) })
+    == (tick < before.earliest or any state in @states { not is_weight(likelihood_in(state)) })
   claim if fails { identical(self, old self) } else { @filter.now == max(before.now, tick) }
   claim identical(self, Tracker { ..old self, filter: @filter })
     and @filter.has_same_model_as(before)

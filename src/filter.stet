@@ -27,7 +27,8 @@ Refusal is Shown {
   }
 }
 
-// An observation is impossible if its likelihood is 0 in every state whose probability isn't.
+// An observation is impossible if its likelihood is 0 in every state whose probability at its tick
+// isn't, given all that has been accepted.
 pub type Outcome = accepted | impossible
 
 // The beliefs for `now` are worked out from the latest step when they're asked for, so that they
@@ -38,16 +39,24 @@ pub type Filter {
   // Only the claims read this. It is stored so that tests can still compare whole filters.
   first: Step,
   latest: Step,
-  // The steps before the latest, oldest first. At most `hindsight` of them are kept.
+  // The steps before the latest, oldest first. One is kept while it's within the hindsight, or a
+  // late observation could go back to it.
   earlier: Deque<Step>,
   hindsight: Size,
+  pub readonly allowed_lateness: Tick,
+  // The earliest tick that an observation may be for.
+  pub readonly earliest: Tick,
   // time[state][reached] is the expected ticks in `state` before the latest step, counting only the
   // paths that are in `reached` at that step. This lets new evidence revise the whole past without
   // its being kept. It's empty if time isn't being counted.
   time: Matrix,
+  // What `time` was at the last few of the earlier steps. It's far larger than a step, so it's kept
+  // only for those that a late observation could go back to.
+  earlier_times: Deque<Matrix>,
   pub readonly now: Tick,
 } where latest.tick <= now
   claim @state_count == @chain.chances.size and @earlier.size <= @hindsight
+  claim @earlier_times.size <= @earlier.size
   claim @time.size == @chain.timed_states()
     and every row in @time { row.size == @chain.chances.size }
   claim follows(@chain.chances, @first, @latest)
@@ -63,6 +72,7 @@ pub fn Filter.new(
   take chances: Matrix,
   tick: Tick,
   hindsight: Size,
+  allowed_lateness: Tick,
   counts_time: Bool,
 ) -> Filter {
   require chances.size == start.size
@@ -81,7 +91,10 @@ pub fn Filter.new(
     latest,
     earlier: Deque(),
     hindsight,
+    allowed_lateness,
+    earliest: tick,
     time,
+    earlier_times: Deque(),
     now: tick,
   }
 }
@@ -96,8 +109,7 @@ pub fn Filter.advance_to(edit self, tick: Int) fails Refusal {
 
 pub fn Filter.observe(edit self, tick: Int, likelihoods: [F64]) -> Outcome fails Refusal {
   require likelihoods.size == @state_count
-  claim fails
-    == (tick < (old self).latest_tick() or likelihoods.any(number => not is_weight(number)))
+  claim fails == (tick < old @earliest or likelihoods.any(number => not is_weight(number)))
   claim if fails { identical(self, old self) } else { @now == max(old @now, tick) }
   claim @has_same_model_as(old self)
   claim if succeeds {
@@ -124,13 +136,53 @@ pub fn Filter.observe(edit self, tick: Int, likelihoods: [F64]) -> Outcome fails
     }
   }
 
-  if tick < @latest.tick { fail :too_early(@latest.tick) }
+  if tick < @earliest { fail :too_early(@earliest) }
   if likelihoods.find_where(number => not is_weight(number)) is some(at) {
     fail :bad_likelihood(at)
   }
 
   @reach(tick)
-  @take_in(tick, likelihoods.map(number => Weight.of(number)))
+  evidence = likelihoods.map(number => Weight.of(number))
+  outcome = if tick < @latest.tick {
+    @take_in_late(tick, evidence)
+  } else {
+    @take_in(tick, evidence)
+  }
+
+  if outcome == :accepted { @forget() }
+  outcome
+}
+
+// Undoes the steps after a tick, takes in the evidence, and then takes those steps in again.
+fn Filter.take_in_late(edit self, tick: Tick, take evidence: Vector) -> Outcome {
+  if not vectors.dot(@smoothed(tick), evidence).is_positive() { return :impossible }
+
+  var undone = List<Step>()
+  while tick < @latest.tick { undone.push(@undo_step()) }
+
+  // Some path fits both this evidence and all the rest, so none of it can be impossible.
+  _ = @take_in(tick, evidence)
+  while undone.pop() is some(step) { _ = @take_in(step.tick, step.evidence) }
+  :accepted
+}
+
+fn Filter.undo_step(edit self) -> Step {
+  proved require @earlier_times.size > 0
+
+  @time = @earlier_times.pop_back() else never
+  replace(edit @latest, @earlier.pop_back() else never)
+}
+
+// Moves the earliest tick up behind the latest step, and drops what no call can need any more.
+fn Filter.forget(edit self) {
+  @earliest = max(@earliest, @latest.tick - @allowed_lateness)
+
+  // An observation for the earliest tick would go back to the last step that isn't after it.
+  while @earlier_times.size > 0 and @step(@earlier_times.size - 1).tick <= @earliest {
+    @earlier_times.pop_front()
+  }
+
+  while @earlier.size > max(@hindsight, @earlier_times.size) { @earlier.pop_front() }
 }
 
 // Takes in evidence for the latest step's tick, or for one after it.
@@ -150,8 +202,7 @@ fn Filter.take_in(edit self, tick: Tick, take evidence: Vector) -> Outcome {
   total = vectors.total(joint)
   factors = evidence.map(weight => weight.divided_by(total))
   time = @time_until(tick).map(row => vectors.pairwise(row, factors))
-  @record(Step { tick, evidence, beliefs: vectors.normalized(joint) })
-  @time = time
+  @record(Step { tick, evidence, beliefs: vectors.normalized(joint) }, time)
   :accepted
 }
 
@@ -160,12 +211,12 @@ fn Filter.reach(edit self, tick: Tick) {
   @now = max(@now, tick)
 }
 
-fn Filter.record(edit self, take step: Step) {
+fn Filter.record(edit self, take step: Step, take time: Matrix) {
   require @latest.tick <= step.tick <= @now
   proved require follows(@chain.chances, @first, step) and is_next(@chain.chances, @latest, step)
   claim @latest.tick == (old step).tick and identical(@latest.beliefs, (old step).beliefs)
   claim @has_same_model_as(old self) and @keeps_steps_of(old self) and @now == old @now
-  claim identical(@time, old @time)
+  claim identical(@time, old time)
 
   if step.tick == @latest.tick {
     prove every state in 0..@size() {
@@ -173,11 +224,12 @@ fn Filter.record(edit self, take step: Step) {
     }
 
     @latest = Step { ..step, evidence: vectors.pairwise(@latest.evidence, step.evidence) }
+    @time = time
     return
   }
 
   @earlier.push_back(replace(edit @latest, step))
-  if @earlier.size > @hindsight { @earlier.pop_front() }
+  @earlier_times.push_back(replace(edit @time, time))
 }
 
 pub fn Filter.current(self) -> Vector {
@@ -228,15 +280,18 @@ fn Filter.time_until(self, tick: Tick) -> Matrix {
   @chain.forward_time(@latest.beliefs, @time, tick - @latest.tick)
 }
 
-// Returns the tick of the step that's this many before the latest, if it's still kept.
+// Returns the tick of the step that's this many before the latest, if it's within the hindsight.
 pub fn Filter.tick_of(self, steps_back: Int) -> Int? {
   claim result == @step_tick(steps_back)
 
-  if 0 <= steps_back <= @earlier.size { @step(steps_back).tick } else { none }
+  if 0 <= steps_back <= @most_steps_back() { @step(steps_back).tick } else { none }
 }
 
+// Steps that are kept only for late observations don't extend the hindsight.
+fn Filter.most_steps_back(self) -> Size { min(@earlier.size, @hindsight) }
+
 // Returns the probabilities at a tick, given what was observed both before it and since. Returns
-// none unless the tick is between the oldest step that's kept and now.
+// none unless the tick is between the oldest step within the hindsight and now.
 pub fn Filter.revised(self, tick: Int) -> Vector? {
   claim (result is not none) == (@oldest_tick() <= tick <= @now)
   claim if result is some(beliefs) { beliefs.size == @state_count }
@@ -250,7 +305,7 @@ pub fn Filter.revised(self, tick: Int) -> Vector? {
     every state in 0..@size() { has_weight(beliefs, state) == @was_possible(state, tick) }
   }
 
-  if @step(@earlier.size).tick <= tick <= @now { @sized(@smoothed(tick)) } else { none }
+  if @step(@most_steps_back()).tick <= tick <= @now { @sized(@smoothed(tick)) } else { none }
 }
 
 // Runs the backward pass from the latest step to a tick, and returns the probabilities there.
