@@ -87,9 +87,9 @@ fn one_tick_on(histories: [History], changes: [Change<Int>]) -> List<History> {
   longer
 }
 
-fn weighed(histories: [History], weights: [Number]) -> List<History> {
-  histories.filter(history => weights[history.last()] != :nothing).map(history => {
-    History { ..history, log_weight: history.log_weight + weights[history.last()].value.ln() }
+fn weighed(histories: [History], tick: Int, weights: [Number]) -> List<History> {
+  histories.filter(history => weights[history.states[tick]] != :nothing).map(history => {
+    History { ..history, log_weight: history.log_weight + weights[history.states[tick]].value.ln() }
   })
 }
 
@@ -123,7 +123,7 @@ test "over a few ticks, every value agrees with the sum over the histories" (
   changes = changes_of(leaving)
   states = List.filled_by(3, state => (Int(state), start[state].value))
   var histories =
-    weighed(List.filled_by(3, state => History { states: [state], log_weight: 0.0 }), start)
+    weighed(List.filled_by(3, state => History { states: [state], log_weight: 0.0 }), 0, start)
   if histories.is_empty() {
     expect Tracker<Int>.new(states, changes) fails :no_starting_state
     return
@@ -133,7 +133,7 @@ test "over a few ticks, every value agrees with the sum over the histories" (
   for (gap, likelihoods) in sightings {
     now += gap
     for _ in 0..gap { histories = one_tick_on(histories, changes) }
-    fitting = weighed(histories, likelihoods)
+    fitting = weighed(histories, now, likelihoods)
     outcome = tracker.observe(now, state => likelihoods[state].value)
     expect (outcome == :impossible) == fitting.is_empty()
     if not fitting.is_empty() { histories = fitting }
@@ -142,6 +142,38 @@ test "over a few ticks, every value agrees with the sum over the histories" (
     expect_means(tracker.expected_ticks(), histories, 0, now)
     for tick in 0..=now {
       estimate = tracker.revised_at(tick) else panic("three steps are within the hindsight")
+      expect_means(estimate.probabilities, histories, tick, tick + 1)
+    }
+  }
+}
+
+type EarlyTick = Int where 0 <= it <= 4
+
+test "observations in any order agree with the sum over the histories" (
+  start: [Number; 2],
+  leaving: [[Number; 2]; 3],
+  sightings: [(EarlyTick, [Number; 3]); 5],
+) {
+  changes = changes_of(leaving)
+  weights = [Number.ordinary, start[0], start[1]]
+  var histories =
+    weighed(List.filled_by(3, state => History { states: [state], log_weight: 0.0 }), 0, weights)
+  for _ in 0..4 { histories = one_tick_on(histories, changes) }
+
+  states = List.filled_by(3, state => (Int(state), weights[state].value))
+  settings = Settings { counts_time: each(true, false), allowed_lateness: 4 }
+  var tracker = Tracker<Int>.new(states, changes, settings)
+  tracker.advance_to(4)
+  for (seen_at, likelihoods) in sightings {
+    fitting = weighed(histories, seen_at, likelihoods)
+    outcome = tracker.observe(seen_at, state => likelihoods[state].value)
+    expect (outcome == :impossible) == fitting.is_empty()
+    if not fitting.is_empty() { histories = fitting }
+
+    expect_means(tracker.current().probabilities, histories, 4, 5)
+    if settings.counts_time { expect_means(tracker.expected_ticks(), histories, 0, 4) }
+    for tick in 0..=4 {
+      estimate = tracker.revised_at(tick) else panic("five steps are within the hindsight")
       expect_means(estimate.probabilities, histories, tick, tick + 1)
     }
   }

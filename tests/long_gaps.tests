@@ -107,6 +107,7 @@ test "a slow model agrees with the sum over its histories, after gaps of any len
   var histories =
     List.filled_by(size, state => History { states: [state], weight: weights[state], time: zeros })
   var now = Int(start_tick), ticks: List<Int> = [start_tick]
+  var accepted = List<(Int, Numbers)>()
   for sighting in sightings {
     gap = Int(min(sighting.gap(slowness), Int.max_value() - now))
     now += gap
@@ -118,10 +119,21 @@ test "a slow model agrees with the sum over its histories, after gaps of any len
     expect (tracker.observe(now, state => likelihoods[state]) == :accepted) == is_possible
     if is_possible {
       for edit history in histories { history.weight *= likelihoods[history.last()] }
+      accepted.push((now, likelihoods))
     }
 
     expect_agreement(tracker, histories, ticks)
   }
+
+  // The answers are the same if the observations arrive latest first.
+  var late =
+    new_tracker(weights, chances, Settings { start_tick, allowed_lateness: Int.max_value() })
+  late.advance_to(now)
+  for (tick, likelihoods) in reverse accepted {
+    expect late.observe(tick, state => likelihoods[state]) == :accepted
+  }
+
+  expect_agreement(late, histories, ticks)
 }
 
 fn expect_agreement(tracker: Tracker<Int>, histories: [History], ticks: [Int]) {

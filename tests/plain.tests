@@ -12,7 +12,15 @@ const most_ticks = 240
 
 type Gap = Int where 0 <= it <= 20
 type LongGap = Int where 20 < it <= most_ticks
-type Event = wait(Gap) | wait_long(LongGap) | see(Gap, Levels) | see_late(Gap, Levels)
+
+type Event =
+  | wait(Gap)
+  | wait_long(LongGap)
+  | see(Gap, Levels)
+  | see_late(Gap, Levels)     // Counts back from the current tick, as far as is allowed.
+  | see_before(Gap, Levels)   // Counts back from the latest step, and may be too early.
+  | see_again(Level, Levels)  // Counts back in steps, and may be too early.
+
 type Events = List<Event> where it.size <= 12
 
 // evidence[tick][state] is the likelihood of all that was observed at that tick.
@@ -98,23 +106,42 @@ test "every answer agrees with the textbook algorithm" (
   var plain = Plain { start: shares_or_sure(start, size, 0), chances, evidence: [silence] }
 
   start_tick = min(any_tick, Int.max_value() - most_ticks)
-  settings = Settings { hindsight, start_tick }
+  allowed_lateness = each(0, 1, 4, 25, Int.max_value())
+  settings = Settings { hindsight, start_tick, allowed_lateness }
   var tracker = new_tracker(plain.start, plain.chances, settings), steps: List<Int> = [0], now = 0
   for event in events {
+    earliest = max(steps[0] - allowed_lateness, 0)
     tick = match event {
       :wait(gap) | :see(gap, _) => min(now + gap, most_ticks)
       :wait_long(gap) => min(now + gap, most_ticks)
-      :see_late(delay, _) => max(now - delay, steps[0])
+      :see_late(delay, _) => max(now - delay, earliest)
+      :see_before(delay, _) => steps[0] - delay
+      :see_again(back, _) => steps[min(back, steps.size - 1)]
     }
 
     now = max(now, tick)
     plain.evidence.grow_to(now + 1, silence)
-    if event is :see(_, levels) | :see_late(_, levels) {
+    if event is :see(_, levels)
+        | :see_late(_, levels)
+        | :see_before(_, levels)
+        | :see_again(_, levels) {
       likelihoods = numbers_of(levels, size)
+      before = copy tracker
+      if tick < earliest {
+        expect tracker.observe(start_tick + tick, state => likelihoods[state]) fails :too_early(
+          start_tick + earliest
+        )
+        expect tracker == before
+        continue
+      }
+
       is_possible = plain.observe(tick, likelihoods)
       outcome = tracker.observe(start_tick + tick, state => likelihoods[state])
       expect (outcome == :accepted) == is_possible
-      if is_possible and tick > steps[0] { steps.insert(0, tick) }
+      if not is_possible and tick <= steps[0] { expect tracker == before }
+      if is_possible and not steps.has(tick) {
+        steps.insert(steps.count(step => step > tick), tick)
+      }
     } else {
       tracker.advance_to(start_tick + tick)
     }
