@@ -52,6 +52,9 @@ pub type Tracker<State: Key + Copy + Owned> {
 } where states.size == filter.state_count
   claim @states.size == @filter.size() and are_distinct(@states)
   claim @filter.most_earlier_steps() == @settings.hindsight
+  claim @filter.allowed_lateness == @settings.allowed_lateness and @filter.keeps_nothing_spare()
+  claim @filter.earliest
+    == max(@filter.latest_tick() - @settings.allowed_lateness, @settings.start_tick)
   claim @filter.timed_states() == if @settings.counts_time { @states.size } else { 0 }
 
 // Takes each state with its starting weight, and the chances of changing in one tick. Only the
@@ -99,31 +102,33 @@ pub fn Tracker.new<State: Key + Copy + Owned + Shown>(
 pub fn Tracker.observe(edit self, tick: Int, likelihood_in: fn(State) -> F64) -> Outcome
     fails Refusal {
   spec before = (old self).filter
+  spec earliest =
+    max(before.latest_tick() - old @settings.allowed_lateness, old @settings.start_tick)
+  spec later = before.steps_after(tick)
 
-  claim fails
-    == (tick < before.earliest or any state in @states { not is_weight(likelihood_in(state)) })
+  claim fails == (tick < earliest or any state in @states { not is_weight(likelihood_in(state)) })
   claim if fails { identical(self, old self) } else { @filter.now == max(before.now, tick) }
   claim identical(self, Tracker { ..old self, filter: @filter })
     and @filter.has_same_model_as(before)
   claim if succeeds {
     (result == :accepted)
-      == any at, state in @states { before.is_plausible(at, tick) and likelihood_in(state) > 0.0 }
+      == any at, state in @states { before.was_possible(at, tick) and likelihood_in(state) > 0.0 }
   }
 
   claim if succeeds and result == :impossible { @filter.knows_same_as(before) }
-  claim if succeeds and result == :accepted { @filter.keeps_steps_of(before) }
+  claim if succeeds and result == :accepted { @filter.keeps_steps_of(before, tick) }
   claim if succeeds and result == :accepted {
-    @filter.latest_tick() == tick and every at, state in @states {
-      @filter.is_plausible(at, tick)
-        == (before.is_plausible(at, tick) and likelihood_in(state) > 0.0)
+    @filter.latest_tick() == max(before.latest_tick(), tick) and every at, state in @states {
+      @filter.is_plausible_from(later, at, tick)
+        == (before.is_plausible_from(later, at, tick) and likelihood_in(state) > 0.0)
     }
   }
 
   claim if succeeds and result == :accepted {
     every timed in 0..@filter.timed_states() {
       every at, state in @states {
-        @filter.has_time(timed, at)
-          == (before.may_have_time(timed, at, tick) and likelihood_in(state) > 0.0)
+        @filter.has_time(later, timed, at)
+          == (before.may_have_time(later, timed, at, tick) and likelihood_in(state) > 0.0)
       }
     }
   }

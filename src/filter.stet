@@ -4,8 +4,8 @@
 import ./chain { Chain }
 import ./paths { are_reached, can_reach, only_reached, reach_continues, something_is_reached }
 import ./steps {
-  Step, Tick, any_fits, are_in_order, are_linked, covers, fits, is_next, picking_goes_back,
-  picks_fitting,
+  Step, Tick, any_fits, are_in_order, are_linked, count_after, covers, fits, goes_on, is_next,
+  is_next_time, picking_goes_back, picks_fitting,
 }
 import ./vectors { Matrix, Vector, has_any_weight, has_no_dead_end, has_weight, links }
 import ./visits {
@@ -55,16 +55,25 @@ pub type Filter {
   earlier_times: Deque<Matrix>,
   pub readonly now: Tick,
 } where latest.tick <= now
-  claim @state_count == @chain.chances.size and @earlier.size <= @hindsight
-  claim @earlier_times.size <= @earlier.size
-  claim @time.size == @chain.timed_states()
-    and every row in @time { row.size == @chain.chances.size }
+  claim @state_count == @chain.chances.size
   claim follows(@chain.chances, @first, @latest)
   claim every step in @earlier { follows(@chain.chances, @first, step) }
   claim are_in_order(@earlier.items() + [@latest])
   claim are_linked(@chain.chances, @earlier.items() + [@latest])
-  claim every state, row in @time {
-    is_timed_only_if_reached(@chain.chances, @first.beliefs, row, state, @latest.tick - @first.tick)
+  // There's always a step for a late observation to go back to.
+  claim @earlier_times.size <= @earlier.size and @step_back(@earlier_times.size).tick <= @earliest
+  claim is_time_for(@chain, @first, @latest.tick, @time)
+  claim every back in 1..=@earlier_times.size {
+    is_time_for(@chain, @first, @step_back(back).tick, @time_back(back))
+  }
+  claim every back in 1..=@earlier_times.size {
+    is_next_time(
+      @chain.chances,
+      @step_back(back),
+      @time_back(back),
+      @step_back(back - 1),
+      @time_back(back - 1),
+    )
   }
 
 pub fn Filter.new(
@@ -79,6 +88,9 @@ pub fn Filter.new(
   proved require has_no_dead_end(chances) and has_any_weight(start)
   claim result.starts_with(old start, old chances, tick) and result.now == tick
   claim result.earlier_steps() == 0 and result.most_earlier_steps() == hindsight
+  claim result.allowed_lateness == allowed_lateness
+    and result.earliest == tick
+    and result.keeps_nothing_spare()
   claim result.has_no_time()
     and result.timed_states() == if counts_time { result.size() } else { 0 }
 
@@ -109,29 +121,39 @@ pub fn Filter.advance_to(edit self, tick: Int) fails Refusal {
 
 pub fn Filter.observe(edit self, tick: Int, likelihoods: [F64]) -> Outcome fails Refusal {
   require likelihoods.size == @state_count
-  claim fails == (tick < old @earliest or likelihoods.any(number => not is_weight(number)))
-  claim if fails { identical(self, old self) } else { @now == max(old @now, tick) }
-  claim @has_same_model_as(old self)
+  proved require @latest_tick() - @allowed_lateness <= @earliest
+  spec before = old self
+  spec later = before.steps_after(tick)
+
+  claim fails == (tick < before.earliest or likelihoods.any(number => not is_weight(number)))
+  claim if fails { identical(self, before) } else { @now == max(before.now, tick) }
+  claim @has_same_model_as(before)
   claim if succeeds {
     (result == :accepted) == any state in 0..@size() {
-      (old self).is_plausible(state, tick) and likelihoods[state] > 0.0
+      before.was_possible(state, tick) and likelihoods[state] > 0.0
     }
   }
 
-  claim if succeeds and result == :impossible { @knows_same_as(old self) }
-  claim if succeeds and result == :accepted { @keeps_steps_of(old self) }
+  claim if succeeds and result == :impossible { @knows_same_as(before) }
   claim if succeeds and result == :accepted {
-    @latest_tick() == tick and every state in 0..@size() {
-      @is_plausible(state, tick)
-        == ((old self).is_plausible(state, tick) and likelihoods[state] > 0.0)
+    @keeps_steps_of(before, tick)
+      and @keeps_nothing_spare()
+      and @latest_tick() == max(before.latest_tick(), tick)
+      and @earliest == max(before.earliest, @latest_tick() - @allowed_lateness)
+  }
+
+  claim if succeeds and result == :accepted {
+    every state in 0..@size() {
+      @is_plausible_from(later, state, tick)
+        == (before.is_plausible_from(later, state, tick) and likelihoods[state] > 0.0)
     }
   }
 
   claim if succeeds and result == :accepted {
     every state in 0..@timed_states() {
       every reached in 0..@size() {
-        @has_time(state, reached)
-          == ((old self).may_have_time(state, reached, tick) and likelihoods[reached] > 0.0)
+        @has_time(later, state, reached)
+          == (before.may_have_time(later, state, reached, tick) and likelihoods[reached] > 0.0)
       }
     }
   }
@@ -143,51 +165,190 @@ pub fn Filter.observe(edit self, tick: Int, likelihoods: [F64]) -> Outcome fails
 
   @reach(tick)
   evidence = likelihoods.map(number => Weight.of(number))
+  spec observed = evidence
+  prove every state in 0..@size() { has_weight(observed, state) == (likelihoods[state] > 0.0) }
+  prove every state in 0..@size() {
+    @was_possible(state, tick) == before.was_possible(state, tick)
+  }
+
+  prove if tick >= @latest.tick {
+    later == 0
+      and every state in 0..@size() { @was_possible(state, tick) == @is_plausible(state, tick) }
+  }
+
   outcome = if tick < @latest.tick {
     @take_in_late(tick, evidence)
   } else {
     @take_in(tick, evidence)
   }
 
-  if outcome == :accepted { @forget() }
+  if outcome == :accepted {
+    spec whole = self
+    prove @keeps_steps_of(before, tick) and @has_weighed(before, later, tick, observed)
+    @forget()
+    proof tail_keeps_steps(before, whole, self, tick, observed)
+  }
+
   outcome
 }
 
 // Undoes the steps after a tick, takes in the evidence, and then takes those steps in again.
 fn Filter.take_in_late(edit self, tick: Tick, take evidence: Vector) -> Outcome {
+  require evidence.size == @state_count
+  proved require @earliest <= tick < @latest.tick
+  spec before = old self
+  spec later = before.steps_after(tick)
+
+  claim @has_same_limits_as(before)
+  claim (result == :accepted) == any state in 0..@size() {
+    before.was_possible(state, tick) and has_weight(old evidence, state)
+  }
+
+  claim if result == :impossible {
+    identical(self, before)
+  } else {
+    @latest.tick == before.latest.tick
+      and @keeps_steps_of(before, tick)
+      and @has_weighed(before, later, tick, old evidence)
+  }
+
   if not vectors.dot(@smoothed(tick), evidence).is_positive() { return :impossible }
 
   var undone = List<Step>()
-  while tick < @latest.tick { undone.push(@undo_step()) }
+  while tick < @latest.tick {
+    decreases @earlier.size
+    invariant @has_same_limits_as(before) and undone.size <= later
+    invariant @earlier.size + undone.size == before.earlier.size
+    invariant @earlier_times.size + undone.size == before.earlier_times.size
+    invariant every back in 0..=@earlier.size {
+      identical(@step_back(back), before.step_back(back + undone.size))
+    }
+
+    invariant every back in 0..=@earlier_times.size {
+      identical(@time_back(back), before.time_back(back + undone.size))
+    }
+
+    invariant every back, step in undone { identical(step, before.step_back(back)) }
+
+    undone.push(@undo_step())
+  }
+
+  prove undone.size == later
+  prove identical(@latest, before.step_back(later)) and identical(@time, before.time_back(later))
+  prove every at in 0..before.steps().size {
+    covers(before.steps(), at, tick) == (at == @earlier.size)
+  }
+
+  spec rewound = self
+  prove rewound.steps_after(tick) == 0
 
   // Some path fits both this evidence and all the rest, so none of it can be impossible.
   _ = @take_in(tick, evidence)
-  while undone.pop() is some(step) { _ = @take_in(step.tick, step.evidence) }
+  spec joined = self
+  while undone.pop() is some(step) {
+    decreases undone.size
+    invariant @has_same_limits_as(before) and undone.size <= later
+    invariant @earlier.size + undone.size == joined.earlier.size + later
+    invariant @earlier_times.size + undone.size == joined.earlier_times.size + later
+    invariant every back in 0..=joined.earlier.size {
+      identical(@step_back(back + later - undone.size), joined.step_back(back))
+    }
+
+    invariant every back in 0..=joined.earlier_times.size {
+      identical(@time_back(back + later - undone.size), joined.time_back(back))
+    }
+
+    invariant every back, kept in undone { identical(kept, before.step_back(back)) }
+    invariant every back in undone.size..later {
+      has_same_evidence(@step_back(back - undone.size), before.step_back(back))
+    }
+
+    invariant undone.size == 0 or @latest.tick < before.step_back(undone.size - 1).tick
+    invariant any state in 0..@size() {
+      has_weight(@latest.beliefs, state)
+        and goes_on(
+          @chain.chances,
+          before.steps(),
+          before.steps().size - undone.size,
+          state,
+          @latest.tick,
+        )
+    }
+
+    spec at = before.earlier.size - undone.size
+    prove identical(step, before.steps()[at])
+      and is_next(@chain.chances, before.steps()[at - 1], step)
+    prove any state in 0..@size() {
+      @is_plausible(state, step.tick)
+        and has_weight(step.evidence, state)
+        and goes_on(@chain.chances, before.steps(), at + 1, state, step.tick)
+    }
+
+    @redo_step(step)
+  }
+
   :accepted
 }
 
 fn Filter.undo_step(edit self) -> Step {
   proved require @earlier_times.size > 0
+  claim @has_same_limits_as(old self) and (old self).is_one_step_past(self)
+  claim identical(result, old @latest)
 
   @time = @earlier_times.pop_back() else never
   replace(edit @latest, @earlier.pop_back() else never)
 }
 
+fn Filter.redo_step(edit self, take step: Step) {
+  proved require @latest.tick < step.tick <= @now and step.evidence.size == @state_count
+  proved require any state in 0..@size() {
+    @is_plausible(state, step.tick) and has_weight(step.evidence, state)
+  }
+
+  claim @has_same_limits_as(old self) and @is_one_step_past(old self)
+  claim has_same_evidence(@latest, old step) and is_next(@chain.chances, old @latest, @latest)
+
+  _ = @take_in(step.tick, step.evidence)
+}
+
 // Moves the earliest tick up behind the latest step, and drops what no call can need any more.
 fn Filter.forget(edit self) {
+  claim @earliest == max(old @earliest, @latest.tick - @allowed_lateness)
+  claim @is_tail_of(old self) and @keeps_nothing_spare()
+
   @earliest = max(@earliest, @latest.tick - @allowed_lateness)
 
   // An observation for the earliest tick would go back to the last step that isn't after it.
   while @earlier_times.size > 0 and @step(@earlier_times.size - 1).tick <= @earliest {
+    decreases @earlier_times.size
+    invariant @is_tail_of(old self)
+
     @earlier_times.pop_front()
   }
 
-  while @earlier.size > max(@hindsight, @earlier_times.size) { @earlier.pop_front() }
+  while @earlier.size > max(@hindsight, @earlier_times.size) {
+    decreases @earlier.size
+    invariant @is_tail_of(old self)
+
+    @earlier.pop_front()
+  }
 }
 
 // Takes in evidence for the latest step's tick, or for one after it.
 fn Filter.take_in(edit self, tick: Tick, take evidence: Vector) -> Outcome {
   require @latest.tick <= tick <= @now, evidence.size == @state_count
+  claim @has_same_limits_as(old self)
+  claim (result == :accepted) == any state in 0..@size() {
+    (old self).is_plausible(state, tick) and has_weight(old evidence, state)
+  }
+
+  claim if result == :impossible {
+    identical(self, old self)
+  } else {
+    @latest.tick == tick
+      and @goes_on_from(old self)
+      and @has_weighed(old self, 0, tick, old evidence)
+  }
 
   joint = vectors.pairwise(@predicted(@latest, tick), evidence)
 
@@ -214,8 +375,11 @@ fn Filter.reach(edit self, tick: Tick) {
 fn Filter.record(edit self, take step: Step, take time: Matrix) {
   require @latest.tick <= step.tick <= @now
   proved require follows(@chain.chances, @first, step) and is_next(@chain.chances, @latest, step)
+  proved require is_time_for(@chain, @first, step.tick, time)
+    and is_next_time(@chain.chances, @latest, @time, step, time)
   claim @latest.tick == (old step).tick and identical(@latest.beliefs, (old step).beliefs)
-  claim @has_same_model_as(old self) and @keeps_steps_of(old self) and @now == old @now
+  claim @has_same_limits_as(old self) and @goes_on_from(old self)
+  claim @latest.tick == old @latest.tick or identical(@latest.evidence, (old step).evidence)
   claim identical(@time, old time)
 
   if step.tick == @latest.tick {
@@ -223,8 +387,26 @@ fn Filter.record(edit self, take step: Step, take time: Matrix) {
       @is_plausible(state, step.tick) == has_weight(@latest.beliefs, state)
     }
 
+    prove every state in 0..@time.size {
+      every reached in 0..@size() {
+        links(time, state, reached)
+          == (links(@time, state, reached) and has_weight(step.evidence, reached))
+      }
+    }
+
+    prove @earlier_times.size == 0
+      or is_next_time(@chain.chances, @step_back(1), @time_back(1), @latest, @time)
+
     @latest = Step { ..step, evidence: vectors.pairwise(@latest.evidence, step.evidence) }
     @time = time
+    prove @earlier_times.size == 0
+      or is_next_time(
+        @chain.chances,
+        (old self).step_back(1),
+        (old self).time_back(1),
+        @latest,
+        @time,
+      )
     return
   }
 
@@ -402,30 +584,118 @@ spec fn follows(chances: [Vector], first: Step, step: Step) -> Bool {
     and only_reached(chances, first.beliefs, step.beliefs, step.tick - first.tick)
 }
 
+spec fn is_time_for(chain: Chain, first: Step, tick: Int, time: [Vector]) -> Bool {
+  time.size == chain.timed_states() and every state, row in time {
+    row.size == chain.chances.size
+      and is_timed_only_if_reached(chain.chances, first.beliefs, row, state, tick - first.tick)
+  }
+}
+
+spec fn has_same_evidence(step: Step, other: Step) -> Bool {
+  step.tick == other.tick and identical(step.evidence, other.evidence)
+}
+
 pub spec fn Filter.size(self) -> Int { @chain.chances.size }
 
 pub spec fn Filter.chances_from(self, state: Int) -> [Weight] { @chain.chances.get(state) else [] }
 
 pub spec fn Filter.latest_tick(self) -> Int { @latest.tick }
 
-pub spec fn Filter.earlier_steps(self) -> Int { @earlier.size }
+// How many steps before the latest can be revised.
+pub spec fn Filter.earlier_steps(self) -> Int { min(@earlier.size, @hindsight) }
 
 pub spec fn Filter.most_earlier_steps(self) -> Int { @hindsight }
 
 // The steps that are kept, oldest first.
 spec fn Filter.steps(self) -> [Step] { @earlier.items() + [@latest] }
 
-pub spec fn Filter.oldest_tick(self) -> Int { @steps()[0].tick }
-
-pub spec fn Filter.step_tick(self, steps_back: Int) -> Int? {
-  @steps().get(@earlier.size - steps_back)?.tick
+// These two stand for the latest step's if they're asked for one that isn't kept.
+spec fn Filter.step_back(self, back: Int) -> Step {
+  if 1 <= back <= @earlier.size { @earlier.items()[@earlier.size - back] } else { @latest }
 }
 
-// Whether the steps before the latest are those that an older filter had before that tick, less any
-// that are now beyond the hindsight.
-pub spec fn Filter.keeps_steps_of(self, older: Filter) -> Bool {
-  before = if @latest.tick == older.latest.tick { older.earlier.items() } else { older.steps() }
-  identical(@earlier.items(), before[max(before.size - @hindsight, 0)..])
+spec fn Filter.time_back(self, back: Int) -> [Vector] {
+  if 1 <= back <= @earlier_times.size {
+    @earlier_times.items()[@earlier_times.size - back]
+  } else {
+    @time
+  }
+}
+
+pub spec fn Filter.steps_after(self, tick: Int) -> Int { count_after(@steps(), tick) }
+
+pub spec fn Filter.oldest_tick(self) -> Int { @step_back(@earlier_steps()).tick }
+
+pub spec fn Filter.step_tick(self, steps_back: Int) -> Int? {
+  if 0 <= steps_back <= @earlier_steps() { @step_back(steps_back).tick } else { none }
+}
+
+// Whether there's a step at this tick, in its place among an older filter's. Those after it have
+// the evidence that they had, and those before it are as they were, unless they're beyond the
+// hindsight and have been dropped.
+pub spec fn Filter.keeps_steps_of(self, older: Filter, tick: Int) -> Bool {
+  later = older.steps_after(tick)
+  added = if older.step_back(later).tick == tick { 0 } else { 1 }
+  later <= @earlier_times.size <= older.earlier_times.size + added
+    and min(older.earlier.size + added, @hindsight) <= @earlier.size <= older.earlier.size + added
+    and @step_back(later).tick == tick
+    and every back in 0..later { has_same_evidence(@step_back(back), older.step_back(back)) }
+    and every back in later + 1..=@earlier.size {
+      identical(@step_back(back), older.step_back(back - added))
+    }
+    and every back in later + 1..=@earlier_times.size {
+      identical(@time_back(back), older.time_back(back - added))
+    }
+}
+
+// Whether each step that's kept is within the hindsight, or is followed by one that's after the
+// earliest tick. Only the second kind keeps its time.
+pub spec fn Filter.keeps_nothing_spare(self) -> Bool {
+  @earlier.size <= max(@hindsight, @earlier_times.size)
+    and (@earlier_times.size == 0 or @earliest < @step_back(@earlier_times.size - 1).tick)
+}
+
+spec fn Filter.is_one_step_past(self, older: Filter) -> Bool {
+  identical(@earlier.items(), older.steps())
+    and identical(@earlier_times.items(), older.earlier_times.items() + [older.time])
+}
+
+// Whether the steps before the latest are those that an older filter had before that tick.
+spec fn Filter.goes_on_from(self, older: Filter) -> Bool {
+  if @latest.tick != older.latest.tick { return @is_one_step_past(older) }
+  identical(@earlier, older.earlier) and identical(@earlier_times, older.earlier_times)
+}
+
+// Whether it has the last few of an older filter's steps, with all that are within the hindsight.
+spec fn Filter.is_tail_of(self, older: Filter) -> Bool {
+  identical(self, Filter {
+    ..older,
+    earliest: @earliest,
+    earlier: @earlier,
+    earlier_times: @earlier_times,
+  })
+    and older.earlier_steps() <= @earlier.size <= older.earlier.size
+    and @earlier_times.size <= older.earlier_times.size
+    and identical(@earlier.items(), older.earlier.items()[older.earlier.size - @earlier.size..])
+    and identical(
+      @earlier_times.items(),
+      older.earlier_times.items()[older.earlier_times.size - @earlier_times.size..],
+    )
+}
+
+// Whether a step has weight and time for just the paths of an older filter that fit some evidence.
+spec fn Filter.has_weighed(self, older: Filter, back: Int, tick: Int, evidence: [Weight]) -> Bool {
+  (older.step_back(back).tick == tick or identical(@step_back(back).evidence, evidence))
+    and every reached in 0..@size() {
+      has_weight(@step_back(back).beliefs, reached)
+        == (older.is_plausible_from(back, reached, tick) and has_weight(evidence, reached))
+    }
+    and every state in 0..@timed_states() {
+      every reached in 0..@size() {
+        @has_time(back, state, reached)
+          == (older.may_have_time(back, state, reached, tick) and has_weight(evidence, reached))
+      }
+    }
 }
 
 // Whether a state can be reached from the start at this tick, leaving observations aside.
@@ -435,7 +705,12 @@ pub spec fn Filter.is_reachable(self, state: Int, tick: Int) -> Bool {
 
 // Whether it can be reached at this tick from a state that the latest step left possible.
 pub spec fn Filter.is_plausible(self, state: Int, tick: Int) -> Bool {
-  can_reach(@chain.chances, @latest.beliefs, state, tick - @latest.tick)
+  @is_plausible_from(0, state, tick)
+}
+
+// The same, from the step that's `back` steps before the latest.
+pub spec fn Filter.is_plausible_from(self, back: Int, state: Int, tick: Int) -> Bool {
+  can_reach(@chain.chances, @step_back(back).beliefs, state, tick - @step_back(back).tick)
 }
 
 // Whether it lies, at this tick, on a path through states that the steps around it left possible.
@@ -452,30 +727,32 @@ pub spec fn Filter.was_ever_reachable(self, state: Int) -> Bool {
 
 pub spec fn Filter.timed_states(self) -> Int { @time.size }
 
-// Whether time in a state has been counted for the paths that are in `reached` at the latest step.
-pub spec fn Filter.has_time(self, state: Int, reached: Int) -> Bool { links(@time, state, reached) }
+// Whether time in a state has been counted for the paths that are in `reached` at a step.
+pub spec fn Filter.has_time(self, back: Int, state: Int, reached: Int) -> Bool {
+  links(@time_back(back), state, reached)
+}
 
 pub spec fn Filter.has_no_time(self) -> Bool {
   every state in 0..@size() {
-    every reached in 0..@size() { not @has_time(state, reached) }
+    every reached in 0..@size() { not @has_time(0, state, reached) }
   }
 }
 
 // Whether a path that's still possible, and is in `reached` at a tick, has spent time in a state.
-pub spec fn Filter.may_have_time(self, state: Int, reached: Int, tick: Int) -> Bool {
-  0 <= state < @time.size
+pub spec fn Filter.may_have_time(self, back: Int, state: Int, reached: Int, tick: Int) -> Bool {
+  0 <= state < @time_back(back).size
     and can_have_time(
       @chain.chances,
-      @latest.beliefs,
-      @time[state],
+      @step_back(back).beliefs,
+      @time_back(back)[state],
       state,
       reached,
-      tick - @latest.tick,
+      tick - @step_back(back).tick,
     )
 }
 
 pub spec fn Filter.may_have_been_in(self, state: Int) -> Bool {
-  any reached in 0..@size() { @may_have_time(state, reached, @now) }
+  any reached in 0..@size() { @may_have_time(0, state, reached, @now) }
 }
 
 pub spec fn Filter.starts_with(self, start: [Weight], chances: [Vector], tick: Int) -> Bool {
@@ -489,7 +766,12 @@ pub spec fn Filter.has_same_model_as(self, other: Filter) -> Bool {
   identical(@chain.chances, other.chain.chances)
     and identical(@first, other.first)
     and @hindsight == other.hindsight
+    and @allowed_lateness == other.allowed_lateness
     and @time.size == other.time.size
+}
+
+spec fn Filter.has_same_limits_as(self, other: Filter) -> Bool {
+  @has_same_model_as(other) and @earliest == other.earliest and @now == other.now
 }
 
 // Whether they differ at most in the current tick, and in the leaps that they've prepared.
@@ -498,4 +780,33 @@ pub spec fn Filter.knows_same_as(self, other: Filter) -> Bool {
     and identical(@latest, other.latest)
     and identical(@earlier, other.earlier)
     and identical(@time, other.time)
+    and identical(@earlier_times, other.earlier_times)
+    and @earliest == other.earliest
+}
+
+// Dropping the oldest steps never drops one that was just taken in, or any after it.
+proof fn tail_keeps_steps(
+  before: Filter,
+  whole: Filter,
+  tail: Filter,
+  tick: Int,
+  evidence: [Weight],
+) {
+  spec later = before.steps_after(tick)
+
+  require whole.keeps_steps_of(before, tick), whole.has_weighed(before, later, tick, evidence)
+  require tail.is_tail_of(whole), tail.earliest <= tick
+
+  claim tail.keeps_steps_of(before, tick) and tail.has_weighed(before, later, tick, evidence)
+
+  prove every back in 0..=tail.earlier.size {
+    identical(tail.step_back(back), whole.step_back(back))
+  }
+
+  prove every back in 0..=tail.earlier_times.size {
+    identical(tail.time_back(back), whole.time_back(back))
+  }
+
+  prove every back in 0..later { tick < whole.step_back(back).tick }
+  prove later <= tail.earlier_times.size
 }

@@ -2,7 +2,8 @@
 // All but the type is only for the proofs.
 
 import ./paths { are_sources, can_reach, has_path, reach_splits }
-import ./vectors { Vector, has_weight }
+import ./vectors { Vector, has_weight, links }
+import ./visits { can_have_time }
 import ./weight { Weight }
 
 pub type Tick = Int where it >= 0
@@ -35,6 +36,33 @@ pub spec fn are_linked(chances: [Vector], steps: [Step]) -> Bool {
   every at in 1..steps.size { is_next(chances, steps[at - 1], steps[at]) }
 }
 
+// Whether a step has time for just the paths that fit both the step before it and its evidence.
+pub spec fn is_next_time(
+  chances: [Vector],
+  before: Step,
+  time_before: [Vector],
+  step: Step,
+  time: [Vector],
+) -> Bool {
+  every state, row in time_before {
+    every reached in 0..chances.size {
+      links(time, state, reached)
+        == (can_have_time(chances, before.beliefs, row, state, reached, step.tick - before.tick)
+          and has_weight(step.evidence, reached))
+    }
+  }
+}
+
+// How many of the last steps are after a tick.
+pub spec fn count_after(steps: [Step], tick: Int) -> Int {
+  claim 0 <= result <= steps.size
+  claim every at in steps.size - result..steps.size { tick < steps[at].tick }
+  claim result == steps.size or steps[steps.size - result - 1].tick <= tick
+
+  last = steps.last() else return 0
+  if last.tick <= tick { 0 } else { count_after(steps[..steps.size - 1], tick) + 1 }
+}
+
 // Whether a step is the last one that isn't after a tick.
 pub spec fn covers(steps: [Step], at: Int, tick: Int) -> Bool {
   0 <= at < steps.size
@@ -56,7 +84,7 @@ pub spec fn any_fits(chances: [Vector], steps: [Step], at: Int, tick: Int) -> Bo
 
 // Whether a path can go on from a state at a tick, through a possible state at each step from
 // `next`.
-spec fn goes_on(chances: [Vector], steps: [Step], next: Int, state: Int, tick: Int) -> Bool {
+pub spec fn goes_on(chances: [Vector], steps: [Step], next: Int, state: Int, tick: Int) -> Bool {
   decreases steps.size - next
 
   if not (0 <= next < steps.size) { return true }
