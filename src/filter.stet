@@ -214,25 +214,7 @@ fn Filter.take_in_late(edit self, tick: Tick, take evidence: Vector) -> Outcome 
 
   if not vectors.dot(@smoothed(tick), evidence).is_positive() { return :impossible }
 
-  var undone = List<Step>()
-  while tick < @latest.tick {
-    decreases @earlier.size
-    invariant @has_same_limits_as(before) and undone.size <= later
-    invariant @earlier.size + undone.size == before.earlier.size
-    invariant @earlier_times.size + undone.size == before.earlier_times.size
-    invariant every back in 0..=@earlier.size {
-      identical(@step_back(back), before.step_back(back + undone.size))
-    }
-
-    invariant every back in 0..=@earlier_times.size {
-      identical(@time_back(back), before.time_back(back + undone.size))
-    }
-
-    invariant every back, step in undone { identical(step, before.step_back(back)) }
-
-    undone.push(@undo_step())
-  }
-
+  var undone = @undo_steps_after(tick)
   prove undone.size == later
   prove identical(@latest, before.step_back(later)) and identical(@time, before.time_back(later))
   prove every at in 0..before.steps().size {
@@ -290,8 +272,25 @@ fn Filter.take_in_late(edit self, tick: Tick, take evidence: Vector) -> Outcome 
   :accepted
 }
 
+// Returns the steps that it undid, latest first.
+fn Filter.undo_steps_after(edit self, tick: Tick) -> List<Step> {
+  proved require @earliest <= tick
+  claim result.size == (old self).steps_after(tick) and @has_undone(old self, result)
+
+  var undone = List<Step>()
+  while tick < @latest.tick {
+    decreases @earlier.size
+    invariant undone.size <= (old self).steps_after(tick) and @has_undone(old self, undone)
+
+    undone.push(@undo_step())
+  }
+
+  undone
+}
+
 fn Filter.undo_step(edit self) -> Step {
-  proved require @earlier_times.size > 0
+  proved require @earlier_times.size > 0, @earlier.size > 0
+  claim @earlier.size == old @earlier.size - 1
   claim @has_same_limits_as(old self) and (old self).is_one_step_past(self)
   claim identical(result, old @latest)
 
@@ -664,6 +663,20 @@ spec fn Filter.is_one_step_past(self, older: Filter) -> Bool {
 spec fn Filter.goes_on_from(self, older: Filter) -> Bool {
   if @latest.tick != older.latest.tick { return @is_one_step_past(older) }
   identical(@earlier, older.earlier) and identical(@earlier_times, older.earlier_times)
+}
+
+// Whether it's what an older filter was before some steps, which are listed latest first.
+spec fn Filter.has_undone(self, older: Filter, undone: [Step]) -> Bool {
+  @has_same_limits_as(older)
+    and @earlier.size + undone.size == older.earlier.size
+    and @earlier_times.size + undone.size == older.earlier_times.size
+    and every back, step in undone { identical(step, older.step_back(back)) }
+    and every back in 0..=@earlier.size {
+      identical(@step_back(back), older.step_back(back + undone.size))
+    }
+    and every back in 0..=@earlier_times.size {
+      identical(@time_back(back), older.time_back(back + undone.size))
+    }
 }
 
 // Whether it has the last few of an older filter's steps, with all that are within the hindsight.
