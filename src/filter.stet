@@ -171,6 +171,7 @@ pub fn Filter.observe(edit self, tick: Int, likelihoods: [F64]) -> Outcome fails
     @was_possible(state, tick) == before.was_possible(state, tick)
   }
 
+  // With no step after the tick, there's no hindsight to rule a state out.
   prove if tick >= @latest.tick {
     later == 0
       and every state in 0..@size() { @was_possible(state, tick) == @is_plausible(state, tick) }
@@ -184,7 +185,6 @@ pub fn Filter.observe(edit self, tick: Int, likelihoods: [F64]) -> Outcome fails
 
   if outcome == :accepted {
     spec whole = self
-    prove @keeps_steps_of(before, tick) and @has_weighed(before, later, tick, observed)
     @forget()
     proof tail_keeps_steps(before, whole, self, tick, observed)
   }
@@ -215,7 +215,6 @@ fn Filter.take_in_late(edit self, tick: Tick, take evidence: Vector) -> Outcome 
   if not vectors.dot(@smoothed(tick), evidence).is_positive() { return :impossible }
 
   var undone = @undo_steps_after(tick)
-  prove undone.size == later
   prove identical(@latest, before.step_back(later)) and identical(@time, before.time_back(later))
   prove every at in 0..before.steps().size {
     covers(before.steps(), at, tick) == (at == @earlier.size)
@@ -240,7 +239,6 @@ fn Filter.take_in_late(edit self, tick: Tick, take evidence: Vector) -> Outcome 
       identical(@time_back(back + later - undone.size), joined.time_back(back))
     }
 
-    invariant every back, kept in undone { identical(kept, before.step_back(back)) }
     invariant every back in undone.size..later {
       has_same_evidence(@step_back(back - undone.size), before.step_back(back))
     }
@@ -257,6 +255,7 @@ fn Filter.take_in_late(edit self, tick: Tick, take evidence: Vector) -> Outcome 
         )
     }
 
+    // That path goes through this step, in a state that its evidence allows.
     spec at = before.earlier.size - undone.size
     prove identical(step, before.steps()[at])
       and is_next(@chain.chances, before.steps()[at - 1], step)
@@ -320,14 +319,12 @@ fn Filter.forget(edit self) {
   // An observation for the earliest tick would go back to the last step that isn't after it.
   while @earlier_times.size > 0 and @step(@earlier_times.size - 1).tick <= @earliest {
     decreases @earlier_times.size
-    invariant @is_tail_of(old self)
 
     @earlier_times.pop_front()
   }
 
   while @earlier.size > max(@hindsight, @earlier_times.size) {
     decreases @earlier.size
-    invariant @is_tail_of(old self)
 
     @earlier.pop_front()
   }
@@ -393,19 +390,8 @@ fn Filter.record(edit self, take step: Step, take time: Matrix) {
       }
     }
 
-    prove @earlier_times.size == 0
-      or is_next_time(@chain.chances, @step_back(1), @time_back(1), @latest, @time)
-
     @latest = Step { ..step, evidence: vectors.pairwise(@latest.evidence, step.evidence) }
     @time = time
-    prove @earlier_times.size == 0
-      or is_next_time(
-        @chain.chances,
-        (old self).step_back(1),
-        (old self).time_back(1),
-        @latest,
-        @time,
-      )
     return
   }
 
@@ -505,7 +491,6 @@ fn Filter.smoothed(self, tick: Tick) -> Vector {
   )
   while tick < @step(steps_back).tick {
     decreases @earlier.size - steps_back
-    invariant 0 <= steps_back <= @earlier.size
     invariant any_fits(
       @chain.chances,
       @steps(),
@@ -811,15 +796,4 @@ proof fn tail_keeps_steps(
   require tail.is_tail_of(whole), tail.earliest <= tick
 
   claim tail.keeps_steps_of(before, tick) and tail.has_weighed(before, later, tick, evidence)
-
-  prove every back in 0..=tail.earlier.size {
-    identical(tail.step_back(back), whole.step_back(back))
-  }
-
-  prove every back in 0..=tail.earlier_times.size {
-    identical(tail.time_back(back), whole.time_back(back))
-  }
-
-  prove every back in 0..later { tick < whole.step_back(back).tick }
-  prove later <= tail.earlier_times.size
 }
