@@ -1,6 +1,6 @@
 # beliefs
 
-Keeps running probabilities over hidden states, such as whether a room is occupied, from noisy observations at irregular times. It runs the forward algorithm for a hidden Markov model, jumps across silent ticks, and revises its last few estimates with hindsight.
+Keeps running probabilities over hidden states, such as whether a room is occupied, from noisy observations at irregular times. It runs the forward algorithm for a hidden Markov model, jumps across silent ticks, revises its last few estimates with hindsight, and takes in observations that arrive late.
 
 Add it to a program with `stet add DIR sensors/beliefs`, where DIR is this folder.
 
@@ -18,7 +18,7 @@ fn main() {
       Change { from: :empty, to: :occupied, chance: 0.01 },
       Change { from: :occupied, to: :empty, chance: 0.02 },
     ],
-    Settings { confidence: 0.9 },
+    Settings { confidence: 0.9, allowed_lateness: 5 },
   )
 
   for minute in [30, 32] {
@@ -35,6 +35,10 @@ fn main() {
   }
 
   Console.print(room.expected_ticks()[:occupied].to_fixed(1))  // 22.1
+
+  // A slower sensor now reports that the room looked empty at minute 31.
+  _ = room.observe(31, state => if state == :empty { 0.99 } else { 0.01 })
+  Console.print(room.current().probabilities[:occupied].to_fixed(2))  // 0.41, still at minute 35
 }
 ```
 
@@ -45,7 +49,7 @@ demo/main.stet is a longer example. Build it with `stet build demo/main.stet -o 
 | Call | What it does |
 |-|-|
 | `Tracker<State>.new(states, changes, settings)` | Takes each state with its starting weight, and the chances of changing in one tick. A state can be a case of your own type, a Text or an integer. It fails with a `ModelError` that names what's wrong. |
-| `observe(tick, likelihood_in)` | Takes in an observation, as a function that says how likely it would be in each state. It returns `:accepted`, or `:impossible` if no state that's still possible could have produced it. Then time passes as if nothing had been observed. |
+| `observe(tick, likelihood_in)` | Takes in an observation, as a function that says how likely it would be in each state. It returns `:accepted`, or `:impossible` if no state that's still possible at its tick could have produced it. Then time passes as if nothing had been observed. |
 | `advance_to(tick)` | Lets time pass in silence. To forecast, advance a copy. |
 | `current()` | Returns an `Estimate`: the `tick`, each state's `probabilities`, and the `state` that's above your threshold, if any. |
 | `revised(steps_back)` | Returns the estimate for an earlier step, given all that's been observed since, or none if it's beyond the hindsight. A step is the start, or a tick with an accepted observation, and the latest is 0 steps back. |
@@ -58,15 +62,25 @@ demo/main.stet is a longer example. Build it with `stet build demo/main.stet -o 
 | `hindsight` | 8 | How many steps back can be revised. |
 | `start_tick` | 0 | The tick that the starting weights describe. It can't be negative. |
 | `counts_time` | true | Turn it off if you have many states and don't need `expected_ticks`, which then panics. |
+| `allowed_lateness` | 0 | How many ticks before the latest step an observation may be for. It can't be negative, and may be as large as any tick. |
 
 - A change that isn't listed never happens, and what a state's changes leave over is its chance of staying. If you list that too, as a change from the state to itself, its chances have to add up to 1.
 - Starting weights and likelihoods needn't add up to 1, since only their ratios matter. If your densities could underflow to 0, subtract the largest log density from each before you call `exp`, and then raise each result to at least `F64.smallest_normal()`. Otherwise one wild reading can still give a likelihood of 0, which rules its state out.
 - A probability is 0 only if its state is ruled out. The tracker's own numbers have a far wider range than an F64, so a state can come back from any amount of evidence against it.
-- `observe` fails with a `Refusal` if its tick is before the latest step's, or a likelihood is negative or isn't finite. `advance_to` fails if its tick is before the current one.
+- `observe` fails with a `Refusal` if its tick is before the start, or is more than the allowed lateness before the latest step's, or if a likelihood is negative or isn't finite. `advance_to` fails if its tick is before the current one.
+
+## Late observations
+
+An observation is late if it's for a tick before the latest step's. Set `allowed_lateness`, and pass it to `observe` like any other, as the end of the example does.
+
+- It counts at its own tick, and the current tick stays. Every answer becomes what the accepted observations would have given in order of tick.
+- One that's too late fails with `:too_early`, which holds the earliest tick that would be taken. Neither `advance_to` nor an impossible observation moves that limit.
+- It's `:impossible` if no history that the model allows fits both it and every accepted observation, earlier or later. It then changes nothing, so of two that contradict each other, the first to arrive is kept.
+- It joins the step at its tick, or makes a new one there, which can push the oldest out of the hindsight. It counts in full even if it's beyond the hindsight, and doesn't extend it.
 
 ## Cost
 
-With n states, crossing a gap takes about n² operations for each bit that's set in its length. Each time that the longest gap so far doubles, there's a single cost of n³ operations and n² numbers of memory. Counting time multiplies all of those by about n. Only the steps within the hindsight are kept. These were measured with gaps of 1,000 ticks, and every change possible:
+With n states, crossing a gap takes about n² operations for each bit that's set in its length. Each time that the longest gap so far doubles, there's a single cost of n³ operations and n² numbers of memory. Counting time multiplies all of those by about n. These were measured with gaps of 1,000 ticks, and every change possible:
 
 | States | `counts_time` | The first gap | Each observation |
 |-:|-|-:|-:|
@@ -76,6 +90,10 @@ With n states, crossing a gap takes about n² operations for each bit that's set
 | 100 | true | 10 s | 70 ms |
 | 100 | false | 55 ms | 0.7 ms |
 | 1,000 | false | 56 s | 70 ms |
+
+**A late observation goes through the steps after it again,** which takes about one to two times as long as observing them did. The silences between them are still jumped. With 2 states and a step at every tick, one that's 3 steps late takes under 0.001 ms, and one that's 100,000 steps late takes about 50 ms. The average work for an observation that's in order doesn't depend on the allowed lateness.
+
+Only the steps within the hindsight or the allowed lateness are kept, and at most one more. Each holds 2n numbers, and those kept for late observations hold n² more if time is counted. That was about 400 bytes a step for 2 states, and 3 KB for 10. So if the allowed lateness is longer than the run, memory grows with every step.
 
 `Tracker.new` goes through the changes once for each state, which took 9 s for 1,000 Text states with every change listed. If time is counted, it also sets aside n³ numbers, however few the changes are. That was 670 MB for 300 states, and would be over 20 GB for 1,000, so turn `counts_time` off for a model of that size.
 
@@ -87,8 +105,10 @@ These hold for any model and any sequence of calls. The proofs are checked with 
 - **A model is accepted exactly when it's valid.** Its states are distinct, and their weights are finite, not negative and not all 0. Each change is between declared states, is listed once and has a chance from 0 to 1. Each state's chances add up to within 1e-12 of 1, or to less if its chance of staying isn't listed. They're added as F64s, in the order that you gave them.
 - **A state that can't be reached at a tick has a probability of exactly zero there,** in both current and revised estimates. If it couldn't be reached at any tick before the current one, its expected time is exactly zero too. Reaching it takes a starting weight above 0, and a chance above 0 for each tick on the way. A move has such a chance exactly when you declared one above 0, or it's a stay and the state's chances fall short of 1 by more than 1e-12.
 - **A probability, current or revised, is zero exactly when the model and the accepted observations rule its state out** at that tick, however long the gaps are. An expected time is zero exactly when no path that they allow has spent a tick in its state.
-- **Hindsight reaches exactly as far as you set it.** The latest step is kept, with the `hindsight` steps before it, or all of them if there are fewer. `revised` answers for just those steps, and `revised_at` for just the ticks from the oldest of them to the current one.
-- **An observation is reported as impossible exactly when** its likelihood is 0 in every state that's still possible at its tick. It then changes only the current tick, and leaves the beliefs, the kept steps and the time that's been counted as they were.
+- **Hindsight reaches exactly as far as you set it.** The latest step is kept, with the `hindsight` steps before it, or all of them if there are fewer. `revised` answers for just those steps, and `revised_at` for just the ticks from the oldest of them to the current one, whatever the allowed lateness.
+- **An observation is reported as impossible exactly when** its likelihood is 0 in every state that's still possible at its tick, given the accepted observations both before and after it. It then only moves the current tick up to its own, if that's later, and leaves the beliefs, the kept steps, the time that's been counted and the limit on lateness as they were.
+- **A late observation that's accepted takes its place by tick, and displaces none.** The steps before it are unchanged, and those after it keep their ticks and their evidence. Each then rules out just what the step before it and its own evidence do.
+- **No step is kept that isn't needed.** Each is within the hindsight or the allowed lateness, or is the last one before the earliest tick that would be taken.
 - **A state is named exactly when** the probability that's returned for it leads the threshold, and every other state's, by more than 1e-9. That margin is there so that rounding doesn't break a tie. Within 1e-9 of 1, a probability only has to lead by more than it falls short of 1.
 - **`observe` and `advance_to` fail in just the cases under Calls,** and a call that fails changes nothing.
 
@@ -105,14 +125,15 @@ Your own `stet prove` or `stet release` repeats the proofs that the package's gu
 
   | Reference | Models and gaps | What's compared |
   |-|-|-|
-  | The textbook algorithm, a tick at a time | Up to 240 ticks in all, from any starting tick | Every answer |
-  | A sum over the number of changes | Chances down to about 2^-65, and gaps of up to about 2^63 ticks in which a few changes are expected | Current and revised probabilities and expected times, after each of three observations |
+  | The textbook algorithm, a tick at a time | Up to 240 ticks in all, from any starting tick, with some observations late | Every answer |
+  | A sum over the number of changes | Chances down to about 2^-65, and gaps of up to about 2^63 ticks in which a few changes are expected | Current and revised probabilities and expected times, after each of three observations, and after all three in reverse |
   | The cycle that a model settles into | Chances of 1/16 or more, and a silence of 2^24 to 2^63 ticks | Current probabilities, to within 1e-36 if they're tiny, and expected times |
 
-  With starting weights, chances and likelihoods near the ends of an F64's range, models of 3 states are compared with a sum over their histories, to 10 digits, for up to 6 ticks. After longer gaps, generated tests check only their totals, and a few cases are checked against formulas.
+  With starting weights, chances and likelihoods near the ends of an F64's range, models of 3 states are compared with a sum over their histories, to 10 digits, for up to 6 ticks, or 4 with the observations in any order. After longer gaps, generated tests check only their totals, and a few cases are checked against formulas.
 
   Fewer digits are right after an observation that the model made all but impossible. If states that are left with a chance of 1/8 in each tick are seen to have lasted for 10^9 ticks, about 9 digits of the split between them are right. After 2^62 ticks, none are.
+- That the order of arrival changes those values only by rounding. Besides the comparisons above, one run of 200,000 observations is compared with the same ones in order.
 - That the margin of 1e-9 keeps rounding from naming a state, in models whose exact probabilities are known.
 - The default settings.
 - Which `ModelError` or `Refusal` a call fails with, and what it names.
-- That a long silence doesn't take long. The times under Cost were measured by hand.
+- That a long silence doesn't take long, and nor does that run. The times and the memory under Cost were measured by hand.
