@@ -1,19 +1,21 @@
 # Notes
 
 ## Open questions about the spec
-None.
+- **Does the sway limit raise a likelihood of exactly 0?** No. The ticket limits one that's "tiny", by "a factor", and doesn't mention 0, which says that a state couldn't have produced the reading at all. Raising it would accept an observation that's impossible in every plausible state and let it change the beliefs, against SPEC.md and rule 3. So a 0 still rules its state out, even if it came from a density that underflowed. The README says how to avoid that.
 
 ## Rules that must always hold
 1. A state that can't be reached has a probability of exactly zero.
 2. A state that's still possible is never ruled out, however long the evidence has gone against it.
 3. An observation is reported as impossible exactly when no history that the model allows fits both it and every accepted observation, for an earlier tick or a later one. Then it changes no belief, and a late one changes nothing at all.
 4. A state is named only when its probability is above my threshold, by the margin of 1e-9.
-5. The probabilities, the revised ones and the expected times are those that my model and my observations imply, up to rounding.
+5. The probabilities, the revised ones and the expected times are those that my model and my observations imply, up to rounding, once each observation has been cut down to the sway limit, if there is one.
 6. A long silence gives the same beliefs as going through it a tick at a time, and doesn't take long.
 7. A call that's refused changes nothing.
 8. The same accepted observations give the same answers in whatever order they arrived: the same exact zeros, and the other values up to rounding.
 9. No observation from the start onward is refused as too early if it's within the allowed lateness of the latest step, however many steps have come since, and whatever the hindsight.
 10. Memory grows only with the steps within the allowed lateness and the hindsight, and not with the length of the run. The average work for an observation that's in order doesn't grow with the allowed lateness.
+11. A wild reading gives the same answers, up to rounding, as the tamer one that it's cut down to.
+12. With no sway limit, or with observations that are all within it, every answer is exactly what the likelihoods as given lead to.
 
 ## Other rules
 - If a state's chances add up to within 1e-12 of 1, they're taken to add up to 1, so that rounding leaves it no chance of staying. A smaller chance of staying than that has to be declared.
