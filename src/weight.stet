@@ -50,6 +50,13 @@ pub fn Weight.of(number: F64) -> Weight {
 
 pub fn Weight.is_positive(self) -> Bool { self is :positive(_) }
 
+// The fractions' range is one radix wide, so a lower scale always means a smaller number.
+pub fn Weight.is_below(self, other: Weight) -> Bool {
+  :positive(b) = other else return false
+  :positive(a) = self else return true
+  if a.scale == b.scale { a.fraction < b.fraction } else { a.scale < b.scale }
+}
+
 // A positive weight that's too small for an F64 is rounded up, so that 0 always means impossible.
 pub fn Weight.to_float(self) -> F64 {
   claim (result != 0.0) == @is_positive()

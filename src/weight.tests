@@ -34,6 +34,18 @@ test "numbers on either side of a change of scale add up" {
   expect Weight.of(x).plus(Weight.of(y)).to_float() == x + y
 }
 
+test "weights are in the order of their numbers" {
+  var numbers: List<F64> = [0.0, F64.max_value()]
+  for exponent in [-1074, -1022, -193, -192, -65, -64, -63, 0, 63, 64, 65, 192, 1023] {
+    power = (1.0).ldexp(exponent)
+    numbers.extend([power.nextafter(0.0), power, power * 1.5])
+  }
+
+  for x in numbers {
+    for y in numbers { expect Weight.of(x).is_below(Weight.of(y)) == (x < y) }
+  }
+}
+
 test "a product far below the smallest F64 is still positive, and can be undone" {
   least = Weight.of((0.0).nextafter(1.0))
   var product = Weight.of(0.3)
