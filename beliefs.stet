@@ -8,6 +8,7 @@ must terminate
 import ./src/filter { Filter }
 import ./src/model { Model, are_distinct, is_row_for, is_valid_model }
 import ./src/steps
+import ./src/sway
 import ./src/weight { Weight, is_weight }
 
 pub type Tick = steps.Tick
@@ -15,6 +16,7 @@ pub type Change<State> = model.Change<State>
 pub type ModelError = model.ModelError
 pub type Outcome = filter.Outcome
 pub type Refusal = filter.Refusal
+pub type SwayLimit = sway.SwayLimit
 
 // No probability could be above 1, so that isn't allowed as a threshold.
 pub type Confidence = F64 where 0.0 <= it < 1.0
@@ -33,6 +35,9 @@ pub data Settings {
   // How many ticks before the latest step an observation may be for. The steps within it are kept,
   // whatever the hindsight.
   allowed_lateness: Tick = 0,
+  // A likelihood that's smaller than its observation's largest by a factor of more than this counts
+  // as the largest divided by this. One of 0 stays 0, and still rules its state out.
+  sway_limit: SwayLimit? = none,
 }
 
 // What's believed about one tick.
@@ -95,7 +100,8 @@ pub fn Tracker.new<State: Key + Copy + Owned + Shown>(
 }
 
 // Takes in an observation, as how likely it would be in each state. Only the likelihoods' ratios
-// matter, so they may be densities. If it's impossible, time passes as though nothing was observed.
+// matter, so they may be densities, and those ratios are cut down to any sway limit. If it's
+// impossible, time passes as though nothing was observed.
 //
 // The tick can be before the current one, and before the latest step's by up to the allowed
 // lateness, but not before the start. The answers are then as if it had arrived in order.
@@ -133,7 +139,7 @@ pub fn Tracker.observe(edit self, tick: Int, likelihood_in: fn(State) -> F64) ->
     }
   }
 
-  @filter.observe(tick, @states.map(likelihood_in))
+  @filter.observe(tick, @states.map(likelihood_in), @settings.sway_limit)
 }
 
 // Lets time pass, with nothing observed.

@@ -7,6 +7,7 @@ import ./steps {
   Step, Tick, any_fits, are_in_order, are_linked, count_after, covers, fits, goes_on, is_next,
   is_next_time, picking_goes_back, picks_fitting,
 }
+import ./sway { SwayLimit }
 import ./vectors { Matrix, Vector, has_any_weight, has_no_dead_end, has_weight, links }
 import ./visits {
   are_timed, can_ever_reach, can_have_time, is_timed_only_if_reached, time_needs_reaching,
@@ -119,7 +120,8 @@ pub fn Filter.advance_to(edit self, tick: Int) fails Refusal {
   @reach(tick)
 }
 
-pub fn Filter.observe(edit self, tick: Int, likelihoods: [F64]) -> Outcome fails Refusal {
+pub fn Filter.observe(edit self, tick: Int, likelihoods: [F64], sway_limit: SwayLimit?) -> Outcome
+    fails Refusal {
   require likelihoods.size == @state_count
   proved require @latest_tick() - @allowed_lateness <= @earliest
   spec before = old self
@@ -164,7 +166,9 @@ pub fn Filter.observe(edit self, tick: Int, likelihoods: [F64]) -> Outcome fails
   }
 
   @reach(tick)
-  evidence = likelihoods.map(number => Weight.of(number))
+
+  // This can't be left to `take_in`, which may be given the product of a tick's observations.
+  evidence = sway.limited(likelihoods.map(number => Weight.of(number)), sway_limit)
   spec observed = evidence
   prove every state in 0..@size() { has_weight(observed, state) == (likelihoods[state] > 0.0) }
   prove every state in 0..@size() {

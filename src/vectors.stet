@@ -19,6 +19,15 @@ pub fn total(weights: [Weight]) -> Weight {
   sum
 }
 
+pub fn largest(weights: [Weight]) -> Weight {
+  var most = Weight.zero
+  for weight in weights {
+    if most.is_below(weight) { most = weight }
+  }
+
+  most
+}
+
 // Scales the weights so that they add up to 1.
 pub fn normalized(weights: [Weight]) -> Vector {
   proved require has_any_weight(weights)

@@ -1,40 +1,8 @@
 // Worked examples of observations that arrive late.
 
-import beliefs { Estimate, Outcome, Settings, Tracker }
-import ./helpers { agree, new_tracker }
-
-const occupied = 1
-const healthy = 0
-const broken = 1
-
-// A room is empty or occupied.
-fn new_room(settings: Settings) -> Tracker<Int> {
-  new_tracker([1.0, 1.0], [[0.9, 0.1], [0.2, 0.8]], settings)
-}
-
-// A pump starts out healthy, and once it's broken it never mends.
-fn new_pump(settings: Settings) -> Tracker<Int> {
-  new_tracker([1.0, 0.0], [[0.9, 0.1], [0.0, 1.0]], settings)
-}
-
-fn see(edit tracker: Tracker<Int>, tick: Int, likelihoods: [Int; 2]) -> Outcome {
-  tracker.observe(tick, state => F64(likelihoods[state]))
-}
-
-fn chance(estimate: Estimate<Int>?, state: Int) -> Text? {
-  (try estimate).probabilities[state].to_fixed(6)
-}
-
-fn times(tracker: Tracker<Int>) -> List<Text> {
-  tracker.expected_ticks().map((_, ticks) => ticks.to_fixed(6))
-}
-
-// Returns the ticks of the steps that can be revised, latest first.
-fn steps(tracker: Tracker<Int>) -> List<Int> {
-  var ticks = List<Int>()
-  while tracker.revised(ticks.size) is some(estimate) { ticks.push(estimate.tick) }
-  ticks
-}
+import beliefs { Settings, Tracker }
+import ./examples { broken, chance, healthy, new_pump, new_room, occupied, see, steps, times }
+import ./helpers { agree }
 
 fn room_with_a_late_reading() -> Tracker<Int> {
   var room = new_room(Settings { allowed_lateness: 5 })
