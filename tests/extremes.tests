@@ -1,7 +1,8 @@
 // Runs the package on numbers and gaps that plain floats couldn't follow. Over a few ticks, the
 // values are checked in logarithms, and over more, only their totals.
 
-import beliefs { Change, Estimate, Settings, Tracker }
+import beliefs { Change, Estimate, Settings, SwayLimit, Tracker }
+import ./helpers { Level }
 
 table Number | value: F64 {
   nothing    | 0.0
@@ -12,6 +13,13 @@ table Number | value: F64 {
   half       | 0.5
   large      | 1e200
   most       | 1.7976931348623157e308
+}
+
+table Limit | value: SwayLimit {
+  least     | 1.0
+  ordinary  | 10.0
+  large     | 1e150
+  most      | 1.7976931348623157e308
 }
 
 type Doublings = Int where 0 <= it <= 62
@@ -87,9 +95,20 @@ fn one_tick_on(histories: [History], changes: [Change<Int>]) -> List<History> {
   longer
 }
 
-fn weighed(histories: [History], tick: Int, weights: [Number]) -> List<History> {
+fn weighed(
+  histories: [History],
+  tick: Int,
+  weights: [Number],
+  sway_limit: SwayLimit? = none,
+) -> List<History> {
+  var logs = weights.map(weight => weight.value.ln())
+  if sway_limit is some(limit) {
+    largest = logs.max_by(log => log) else panic("there are three states")
+    logs = logs.map(log => max(log, largest - limit.ln()))
+  }
+
   histories.filter(history => weights[history.states[tick]] != :nothing).map(history => {
-    History { ..history, log_weight: history.log_weight + weights[history.states[tick]].value.ln() }
+    History { ..history, log_weight: history.log_weight + logs[history.states[tick]] }
   })
 }
 
@@ -153,6 +172,7 @@ test "observations in any order agree with the sum over the histories" (
   start: [Number; 2],
   leaving: [[Number; 2]; 3],
   sightings: [(EarlyTick, [Number; 3]); 5],
+  limit: Limit,
 ) {
   changes = changes_of(leaving)
   weights = [Number.ordinary, start[0], start[1]]
@@ -161,11 +181,12 @@ test "observations in any order agree with the sum over the histories" (
   for _ in 0..4 { histories = one_tick_on(histories, changes) }
 
   states = List.filled_by(3, state => (Int(state), weights[state].value))
-  settings = Settings { counts_time: each(true, false), allowed_lateness: 4 }
+  sway_limit = each(none, some(limit.value))
+  settings = Settings { counts_time: each(true, false), allowed_lateness: 4, sway_limit }
   var tracker = Tracker<Int>.new(states, changes, settings)
   tracker.advance_to(4)
   for (seen_at, likelihoods) in sightings {
-    fitting = weighed(histories, seen_at, likelihoods)
+    fitting = weighed(histories, seen_at, likelihoods, sway_limit)
     outcome = tracker.observe(seen_at, state => likelihoods[state].value)
     expect (outcome == :impossible) == fitting.is_empty()
     if not fitting.is_empty() { histories = fitting }
@@ -175,6 +196,28 @@ test "observations in any order agree with the sum over the histories" (
     for tick in 0..=4 {
       estimate = tracker.revised_at(tick) else panic("five steps are within the hindsight")
       expect_means(estimate.probabilities, histories, tick, tick + 1)
+    }
+  }
+}
+
+test "a sway limit that every observation is within doesn't even change the rounding" (
+  leaving: [[Number; 2]; 3],
+  sightings: [(EarlyTick, Number, [Level; 3]); 5],
+) {
+  states = [(0, 1.0), (1, 0.3), (2, 0.0)]
+  settings = Settings { allowed_lateness: 4 }
+  var unlimited = Tracker<Int>.new(states, changes_of(leaving), settings)
+  var limited =
+    Tracker<Int>.new(states, changes_of(leaving), Settings { ..settings, sway_limit: 4.0 })
+  for (seen_at, scale, levels) in sightings {
+    // The widest ratio is exactly the limit.
+    likelihoods = levels.map(level => [0.0, 1.0, 2.7, 4.0][level] * min(scale.value, 1e307))
+    expect limited.observe(seen_at, state => likelihoods[state])
+      == unlimited.observe(seen_at, state => likelihoods[state])
+    expect limited.current() == unlimited.current()
+    expect limited.expected_ticks() == unlimited.expected_ticks()
+    for tick in 0..=4 {
+      expect limited.revised_at(tick) == unlimited.revised_at(tick)
     }
   }
 }

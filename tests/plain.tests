@@ -1,7 +1,7 @@
 // Compares the package with the textbook algorithm, which goes a tick at a time in plain floats and
 // keeps the whole history. It counts its ticks from 0, wherever the tracker starts.
 
-import beliefs { Settings, Tick, Tracker }
+import beliefs { Settings, SwayLimit, Tick, Tracker }
 import ./helpers {
   Level, Levels, Numbers, StateCount, agree, most_states, new_tracker, numbers_of, shares,
   shares_or_sure,
@@ -65,6 +65,14 @@ fn Plain.observe(edit self, tick: Int, likelihoods: [F64]) -> Bool {
   false
 }
 
+fn cut_down(likelihoods: [F64], sway_limit: SwayLimit?) -> Numbers {
+  limit = sway_limit else return likelihoods
+  largest = likelihoods.max_by(number => number) else panic("there's always a state")
+  likelihoods.map(number => {
+    if number > 0.0 and largest / number > limit { largest / limit } else { number }
+  })
+}
+
 // `steps` has the start and each tick with an accepted observation, latest first.
 fn expect_agreement(tracker: Tracker<Int>, plain: Plain, steps: [Int], settings: Settings) {
   Settings { start_tick, hindsight, .. } = settings
@@ -99,6 +107,7 @@ test "every answer agrees with the textbook algorithm" (
   rows: [Levels; most_states],
   any_tick: Tick,
   hindsight: Level,
+  sway: Level,
   events: Events,
 ) {
   silence = List.filled(size, 1.0)
@@ -107,7 +116,8 @@ test "every answer agrees with the textbook algorithm" (
 
   start_tick = min(any_tick, Int.max_value() - most_ticks)
   allowed_lateness = each(0, 1, 4, 25, Int.max_value())
-  settings = Settings { hindsight, start_tick, allowed_lateness }
+  sway_limit = each(none, SwayLimit.of(1.0 + F64(sway) / 2.0))
+  settings = Settings { hindsight, start_tick, allowed_lateness, sway_limit }
   var tracker = new_tracker(plain.start, plain.chances, settings), steps: List<Int> = [0], now = 0
   for event in events {
     earliest = max(steps[0] - allowed_lateness, 0)
@@ -135,7 +145,7 @@ test "every answer agrees with the textbook algorithm" (
         continue
       }
 
-      is_possible = plain.observe(tick, likelihoods)
+      is_possible = plain.observe(tick, cut_down(likelihoods, sway_limit))
       outcome = tracker.observe(start_tick + tick, state => likelihoods[state])
       expect (outcome == :accepted) == is_possible
       if not is_possible and tick <= steps[0] { expect tracker == before }
