@@ -8,7 +8,7 @@ must terminate
 import ./src/filter { Filter }
 import ./src/model { Model, are_distinct, is_row_for, is_valid_model }
 import ./src/steps
-import ./src/sway
+import ./src/sway { is_cut_down }
 import ./src/weight { Weight, is_weight }
 
 pub type Tick = steps.Tick
@@ -123,6 +123,11 @@ pub fn Tracker.observe(edit self, tick: Int, likelihood_in: fn(State) -> F64) ->
 
   claim if succeeds and result == :impossible { @filter.knows_same_as(before) }
   claim if succeeds and result == :accepted { @filter.keeps_steps_of(before, tick) }
+  claim if succeeds and result == :accepted and not before.has_step_at(tick) {
+    given = @states.map(likelihood_in).map(number => Weight.of(number))
+    is_cut_down(@filter.evidence_back(later), given, @settings.sway_limit)
+  }
+
   claim if succeeds and result == :accepted {
     @filter.latest_tick() == max(before.latest_tick(), tick) and every at, state in @states {
       @filter.is_plausible_from(later, at, tick)

@@ -7,7 +7,7 @@ import ./steps {
   Step, Tick, any_fits, are_in_order, are_linked, count_after, covers, fits, goes_on, is_next,
   is_next_time, picking_goes_back, picks_fitting,
 }
-import ./sway { SwayLimit }
+import ./sway { SwayLimit, is_cut_down }
 import ./vectors { Matrix, Vector, has_any_weight, has_no_dead_end, has_weight, links }
 import ./visits {
   are_timed, can_ever_reach, can_have_time, is_timed_only_if_reached, time_needs_reaching,
@@ -142,6 +142,10 @@ pub fn Filter.observe(edit self, tick: Int, likelihoods: [F64], sway_limit: Sway
       and @keeps_nothing_spare()
       and @latest_tick() == max(before.latest_tick(), tick)
       and @earliest == max(before.earliest, @latest_tick() - @allowed_lateness)
+  }
+
+  claim if succeeds and result == :accepted and not before.has_step_at(tick) {
+    is_cut_down(@evidence_back(later), likelihoods.map(number => Weight.of(number)), sway_limit)
   }
 
   claim if succeeds and result == :accepted {
@@ -611,6 +615,12 @@ spec fn Filter.time_back(self, back: Int) -> [Vector] {
 }
 
 pub spec fn Filter.steps_after(self, tick: Int) -> Int { count_after(@steps(), tick) }
+
+pub spec fn Filter.has_step_at(self, tick: Int) -> Bool {
+  @step_back(@steps_after(tick)).tick == tick
+}
+
+pub spec fn Filter.evidence_back(self, back: Int) -> [Weight] { @step_back(back).evidence }
 
 pub spec fn Filter.oldest_tick(self) -> Int { @step_back(@earlier_steps()).tick }
 

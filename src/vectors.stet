@@ -20,6 +20,9 @@ pub fn total(weights: [Weight]) -> Weight {
 }
 
 pub fn largest(weights: [Weight]) -> Weight {
+  claim result is :zero or any weight in weights { identical(weight, result) }
+  claim every weight in weights { not result.is_below(weight) }
+
   var most = Weight.zero
   for weight in weights {
     if most.is_below(weight) { most = weight }
