@@ -1,6 +1,6 @@
 # beliefs
 
-Keeps running probabilities over hidden states, such as whether a room is occupied, from noisy observations at irregular times. It runs the forward algorithm for a hidden Markov model, jumps across silent ticks, revises its last few estimates with hindsight, and takes in observations that arrive late.
+Keeps running probabilities over hidden states, such as whether a room is occupied, from noisy observations at irregular times. It runs the forward algorithm for a hidden Markov model, jumps across silent ticks, revises its last few estimates with hindsight, takes in observations that arrive late, and can limit how far one wild reading sways it.
 
 Add it to a program with `stet add DIR sensors/beliefs`, where DIR is this folder.
 
@@ -63,9 +63,10 @@ demo/main.stet is a longer example. Build it with `stet build demo/main.stet -o 
 | `start_tick` | 0 | The tick that the starting weights describe. It can't be negative. |
 | `counts_time` | true | Turn it off if you have many states and don't need `expected_ticks`, which then panics. |
 | `allowed_lateness` | 0 | How many ticks before the latest step an observation may be for. It can't be negative, and may be as large as any tick. |
+| `sway_limit` | none | The largest factor by which one observation can favor a state over another whose likelihood isn't 0. It's finite, and at least 1. |
 
 - A change that isn't listed never happens, and what a state's changes leave over is its chance of staying. If you list that too, as a change from the state to itself, its chances have to add up to 1.
-- Starting weights and likelihoods needn't add up to 1, since only their ratios matter. If your densities could underflow to 0, subtract the largest log density from each before you call `exp`, and then raise each result to at least `F64.smallest_normal()`. Otherwise one wild reading can still give a likelihood of 0, which rules its state out.
+- Starting weights and likelihoods needn't add up to 1, since only their ratios matter. If your densities could underflow to 0, subtract the largest log density from each before you call `exp`, and then raise each result to at least `F64.smallest_normal()`. Otherwise one wild reading can still give a likelihood of 0, which rules its state out, even with a sway limit.
 - A probability is 0 only if its state is ruled out. The tracker's own numbers have a far wider range than an F64, so a state can come back from any amount of evidence against it.
 - `observe` fails with a `Refusal` if its tick is before the start, or is more than the allowed lateness before the latest step's, or if a likelihood is negative or isn't finite. `advance_to` fails if its tick is before the current one.
 
@@ -77,6 +78,16 @@ An observation is late if it's for a tick before the latest step's. Set `allowed
 - One that's too late fails with `:too_early`, which holds the earliest tick that would be taken. Neither `advance_to` nor an impossible observation moves that limit.
 - It's `:impossible` if no history that the model allows fits both it and every accepted observation, earlier or later. It then changes nothing, so of two that contradict each other, the first to arrive is kept.
 - It joins the step at its tick, or makes a new one there, which can push the oldest out of the hindsight. It counts in full even if it's beyond the hindsight, and doesn't extend it.
+
+## Wild readings
+
+Set a sway limit, as in `Settings { sway_limit: 100.0 }`, if your sensor sometimes gives a reading that fits no state. A knock on a pump's vibration sensor may fit cavitating trillions of times better than healthy, though it fits neither, and with no limit one knock raises an alarm. A lower limit gives fewer false alarms, but takes more readings to name a real change.
+
+- A likelihood that's smaller than its observation's largest by a factor of more than the limit counts as the largest divided by the limit. The others count as given. So with a limit of 10, (200, 50, 1) counts as (200, 50, 20), on any scale. The current estimate, the revised ones and the expected times all follow from that.
+- **A likelihood of exactly 0 stays 0.** It still rules its state out, and can still make an observation `:impossible`. If you only mean very unlikely, or your density could underflow, give at least `F64.smallest_normal()`, as described under Calls.
+- Each observation is limited by itself, even if it's late or shares a tick with others, so readings that agree still add up.
+- Starting weights and chances of changing aren't limited.
+- The limit's type is `SwayLimit`, so no `Settings` can hold one that's below 1 or isn't finite, and trying panics. If the number comes from outside, test it with `SwayLimit.of(number)`, which is none for a bad one. Don't pass that none on, since it would mean no limit.
 
 ## Cost
 
@@ -99,7 +110,7 @@ Only the steps within the hindsight or the allowed lateness are kept, and at mos
 
 ## What's proved
 
-These hold for any model and any sequence of calls. The proofs are checked with states of type Text, and with a likelihood function that may give any number for each state. They say which numbers are zero, and not what the others are.
+These hold for any model and any sequence of calls. The proofs are checked with states of type Text, and with a likelihood function that may give any number for each state. They say which probabilities and times are zero, and not what the others are.
 
 - **No call panics or runs forever,** apart from the two checks at run time below. That doesn't cover running out of memory, or your own code, such as your likelihood function.
 - **A model is accepted exactly when it's valid.** Its states are distinct, and their weights are finite, not negative and not all 0. Each change is between declared states, is listed once and has a chance from 0 to 1. Each state's chances add up to within 1e-12 of 1, or to less if its chance of staying isn't listed. They're added as F64s, in the order that you gave them.
@@ -108,6 +119,8 @@ These hold for any model and any sequence of calls. The proofs are checked with 
 - **Hindsight reaches exactly as far as you set it.** The latest step is kept, with the `hindsight` steps before it, or all of them if there are fewer. `revised` answers for just those steps, and `revised_at` for just the ticks from the oldest of them to the current one, whatever the allowed lateness.
 - **An observation is reported as impossible exactly when** its likelihood is 0 in every state that's still possible at its tick, given the accepted observations both before and after it. It then only moves the current tick up to its own, if that's later, and leaves the beliefs, the kept steps, the time that's been counted and the limit on lateness as they were.
 - **A late observation that's accepted takes its place by tick, and displaces none.** The steps before it are unchanged, and those after it keep their ticks and their evidence. Each then rules out just what the step before it and its own evidence do.
+- **The sway limit never rules a state in or out,** and never makes an observation favor one state over another unless it did as given.
+- **An observation that makes a new step, late or not, is recorded as cut down to your sway limit.** Just its likelihoods that are above 0 and below the largest divided by the limit are raised, to that number. With no limit, it's recorded as given. The dividing and comparing of the tracker's numbers, which this and the last point rest on, are only tested, and so is how much an observation counts if it joins a step.
 - **No step is kept that isn't needed.** Each is within the hindsight or the allowed lateness, or is the last one before the earliest tick that would be taken.
 - **A state is named exactly when** the probability that's returned for it leads the threshold, and every other state's, by more than 1e-9. That margin is there so that rounding doesn't break a tie. Within 1e-9 of 1, a probability only has to lead by more than it falls short of 1.
 - **`observe` and `advance_to` fail in just the cases under Calls,** and a call that fails changes nothing.
@@ -125,14 +138,15 @@ Your own `stet prove` or `stet release` repeats the proofs that the package's gu
 
   | Reference | Models and gaps | What's compared |
   |-|-|-|
-  | The textbook algorithm, a tick at a time | Up to 240 ticks in all, from any starting tick, with some observations late | Every answer |
+  | The textbook algorithm, a tick at a time | Up to 240 ticks in all, from any starting tick, with some observations late, with and without a sway limit | Every answer |
   | A sum over the number of changes | Chances down to about 2^-65, and gaps of up to about 2^63 ticks in which a few changes are expected | Current and revised probabilities and expected times, after each of three observations, and after all three in reverse |
   | The cycle that a model settles into | Chances of 1/16 or more, and a silence of 2^24 to 2^63 ticks | Current probabilities, to within 1e-36 if they're tiny, and expected times |
 
-  With starting weights, chances and likelihoods near the ends of an F64's range, models of 3 states are compared with a sum over their histories, to 10 digits, for up to 6 ticks, or 4 with the observations in any order. After longer gaps, generated tests check only their totals, and a few cases are checked against formulas.
+  With starting weights, chances and likelihoods near the ends of an F64's range, models of 3 states are compared with a sum over their histories, to 10 digits, for up to 6 ticks, or 4 with the observations in any order, with no sway limit and with limits from 1 to the largest F64. After longer gaps, generated tests check only their totals, and a few cases are checked against formulas.
 
   Fewer digits are right after an observation that the model made all but impossible. If states that are left with a chance of 1/8 in each tick are seen to have lasted for 10^9 ticks, about 9 digits of the split between them are right. After 2^62 ticks, none are.
 - That the order of arrival changes those values only by rounding. Besides the comparisons above, one run of 200,000 observations is compared with the same ones in order.
+- That a wild reading gives the same answers as the one that it's cut down to, by those comparisons, and that a sway limit that every observation is within changes no answer, even in its rounding.
 - That the margin of 1e-9 keeps rounding from naming a state, in models whose exact probabilities are known.
 - The default settings.
 - Which `ModelError` or `Refusal` a call fails with, and what it names.
