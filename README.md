@@ -87,7 +87,7 @@ Set a sway limit, as in `Settings { sway_limit: 100.0 }`, if your sensor sometim
 - **A likelihood of exactly 0 stays 0.** It still rules its state out, and can still make an observation `:impossible`. If you only mean very unlikely, or your density could underflow, give at least `F64.smallest_normal()`, as described under Calls.
 - Each observation is limited by itself, even if it's late or shares a tick with others, so readings that agree still add up.
 - Starting weights and chances of changing aren't limited.
-- The limit's type is `SwayLimit`, so no `Settings` can hold one that's below 1 or isn't finite, and trying panics. If the number comes from outside, test it with `SwayLimit.of(number)`, which is none for a bad one. Don't pass that none on, since it would mean no limit.
+- The limit's type is `SwayLimit`, so no `Settings` can hold one that's below 1 or isn't finite. Such a literal doesn't compile, and any other such number panics. If the number comes from outside, test it with `SwayLimit.of(number)`, which is none for a bad one. Don't pass that none on, since it would mean no limit.
 
 ## Cost
 
