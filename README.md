@@ -110,7 +110,7 @@ Only the steps within the hindsight or the allowed lateness are kept, and at mos
 
 ## What's proved
 
-These hold for any model and any sequence of calls. The proofs are checked with states of type Text, and with a likelihood function that may give any number for each state. They say which probabilities and times are zero, and not what the others are.
+These hold for any model and any sequence of calls. The proofs are checked with states of type Text, and with a likelihood function that may give any number for each state. They say which probabilities and times are zero, and not what the others are. Beyond which results are zero, the tracker's arithmetic is only tested. That includes converting your numbers to its own, and the comparing and dividing that the sway limit does.
 
 - **No call panics or runs forever,** apart from the two checks at run time below. That doesn't cover running out of memory, or your own code, such as your likelihood function.
 - **A model is accepted exactly when it's valid.** Its states are distinct, and their weights are finite, not negative and not all 0. Each change is between declared states, is listed once and has a chance from 0 to 1. Each state's chances add up to within 1e-12 of 1, or to less if its chance of staying isn't listed. They're added as F64s, in the order that you gave them.
@@ -118,14 +118,14 @@ These hold for any model and any sequence of calls. The proofs are checked with 
 - **A probability, current or revised, is zero exactly when the model and the accepted observations rule its state out** at that tick, however long the gaps are. An expected time is zero exactly when no path that they allow has spent a tick in its state.
 - **Hindsight reaches exactly as far as you set it.** The latest step is kept, with the `hindsight` steps before it, or all of them if there are fewer. `revised` answers for just those steps, and `revised_at` for just the ticks from the oldest of them to the current one, whatever the allowed lateness.
 - **An observation is reported as impossible exactly when** its likelihood is 0 in every state that's still possible at its tick, given the accepted observations both before and after it. It then only moves the current tick up to its own, if that's later, and leaves the beliefs, the kept steps, the time that's been counted and the limit on lateness as they were.
-- **A late observation that's accepted takes its place by tick, and displaces none.** The steps before it are unchanged, and those after it keep their ticks and their evidence. Each then rules out just what the step before it and its own evidence do.
-- **The sway limit never rules a state in or out,** and never makes an observation favor one state over another unless it did as given.
-- **An observation that makes a new step, late or not, is recorded as cut down to your sway limit.** Just its likelihoods that are above 0 and below the largest divided by the limit are raised, to that number. With no limit, it's recorded as given. The dividing and comparing of the tracker's numbers, which this and the last point rest on, are only tested, and so is how much an observation counts if it joins a step.
+- **A late observation that's accepted takes its place by tick, and replaces no other.** The earlier steps that are still kept are unchanged. The later ones keep their ticks and their observations, and which states they rule out is worked out again.
+- **The sway limit never rules a state in or out.**
+- **An observation is cut down to your sway limit.** Each likelihood that's above 0 but below the largest divided by the limit is raised to that number, and no other is changed, so no state overtakes another. With no limit, none is changed. That's proved of what's recorded for an observation that makes a new step, late or not. It's only tested for one at the starting tick, or at a tick that already has an observation.
 - **No step is kept that isn't needed.** Each is within the hindsight or the allowed lateness, or is the last one before the earliest tick that would be taken.
 - **A state is named exactly when** the probability that's returned for it leads the threshold, and every other state's, by more than 1e-9. That margin is there so that rounding doesn't break a tie. Within 1e-9 of 1, a probability only has to lead by more than it falls short of 1.
 - **`observe` and `advance_to` fail in just the cases under Calls,** and a call that fails changes nothing.
 
-Your own `stet prove` or `stet release` repeats the proofs that the package's guards rely on, for your type of state. That takes a few seconds the first time.
+Your own `stet prove` repeats the proofs that the package's guards rely on, for your type of state. That takes a few seconds the first time. **Your own `stet release` fails at present,** because it can't prove two guards in `Tracker.new`. `stet build` and `stet run` work. REVIEWS.md has the details.
 
 ## What's checked at run time
 
