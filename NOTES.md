@@ -2,6 +2,7 @@
 
 ## Open questions about the spec
 - **Does the sway limit raise a likelihood of exactly 0?** No. The ticket limits one that's "tiny", by "a factor", and doesn't mention 0, which says that a state couldn't have produced the reading at all. Raising it would accept an observation that's impossible in every plausible state and let it change the beliefs, against SPEC.md and rule 3. So a 0 still rules its state out, even if it came from a density that underflowed. The README says how to avoid that.
+- **Does rule 13 cover an importer that says `must not panic`?** No. That line refuses the package's one `panic`, for an exponent that overflows after more than 2^120 observations. Removing it would take a silently wrong number, against rule 5, or a limit on observations that SPEC.md doesn't give. `must only panic explicitly` works.
 
 ## Rules that must always hold
 1. A state that can't be reached has a probability of exactly zero.
@@ -16,6 +17,7 @@
 10. Memory grows only with the steps within the allowed lateness and the hindsight, and not with the length of the run. The average work for an observation that's in order doesn't grow with the allowed lateness.
 11. A wild reading gives the same answers, up to rounding, as the tamer one that it's cut down to.
 12. With no sway limit, or with observations that are all within it, every answer is exactly what the likelihoods as given lead to.
+13. The package never stops a program that imports it from being released, whatever its type of state, and nor a library.
 
 ## Other rules
 - If a state's chances add up to within 1e-12 of 1, they're taken to add up to 1, so that rounding leaves it no chance of staying. A smaller chance of staying than that has to be declared.

@@ -125,12 +125,12 @@ These hold for any model and any sequence of calls. The proofs are checked with 
 - **A state is named exactly when** the probability that's returned for it leads the threshold, and every other state's, by more than 1e-9. That margin is there so that rounding doesn't break a tie. Within 1e-9 of 1, a probability only has to lead by more than it falls short of 1.
 - **`observe` and `advance_to` fail in just the cases under Calls,** and a call that fails changes nothing.
 
-Your own `stet prove` repeats the proofs that the package's guards rely on, for your type of state. That takes a few seconds the first time. **Your own `stet release` fails at present,** because it can't prove two guards in `Tracker.new`. `stet build` and `stet run` work. REVIEWS.md has the details.
+Your own `stet prove` or `stet release` repeats the proofs that the package's guards rely on, for your type of state. That takes about 20 seconds the first time.
 
 ## What's checked at run time
 
 - `expected_ticks` panics if you turned `counts_time` off.
-- The tracker panics if the 128-bit exponent of one of its numbers overflows. This is the one call of `panic` that `stet add` reports. By an estimate that isn't proved, it would take more than 2^120 observations.
+- The tracker panics if the 128-bit exponent of one of its numbers overflows. This is the one call of `panic` that `stet add` reports. By an estimate that isn't proved, it would take more than 2^120 observations. So code that calls a tracker can say `must only panic explicitly`, but not `must not panic`.
 
 ## What's only tested
 
@@ -148,6 +148,7 @@ Your own `stet prove` repeats the proofs that the package's guards rely on, for 
 - That the order of arrival changes those values only by rounding. Besides the comparisons above, one run of 200,000 observations is compared with the same ones in order.
 - That a wild reading gives the same answers as the one that it's cut down to, by those comparisons, and that a sway limit that every observation is within changes no answer, even in its rounding.
 - That the margin of 1e-9 keeps rounding from naming a state, in models whose exact probabilities are known.
+- That a program or a library that imports the package can be released. That's tried with the example above, and with every call for ten types of state.
 - The default settings.
 - Which `ModelError` or `Refusal` a call fails with, and what it names.
 - That a long silence doesn't take long, and nor does that run. The times and the memory under Cost were measured by hand.

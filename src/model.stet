@@ -36,8 +36,11 @@ ModelError is Shown {
   }
 }
 
-// The vectors and the matrix's rows are in the order of `states`, and each adds up to 1.
+// The vectors and the matrix's rows are in the order of `states`, and each adds up to 1. Their
+// sizes are in the type because an importer's release needs them for `Tracker.new`'s guards, and
+// doesn't get them from `Model.new`'s claims.
 pub data Model<State> { states: List<State>, start: Vector, chances: Matrix }
+  where start.size == states.size and chances.size == states.size
 
 pub fn Model.new<State: Key + Copy + Owned + Shown>(
   starting_weights: [(State, F64)],
