@@ -2,7 +2,7 @@
 // They take a few seconds at most, and would take many minutes if a forecast did needless work.
 
 import beliefs { Estimate, Settings, Tracker }
-import ./examples { new_room }
+import ./examples { new_room, see }
 import ./helpers { new_tracker }
 
 // This is how the README says to forecast.
@@ -44,4 +44,25 @@ test "a day of forecasts is quick, though a day's lateness is allowed" {
 
 test "a week of forecasts for 30 states is quick" {
   expect sum_of_forecasts(new_ring(30, Settings {}), 10_080, 1440) == "329.299077"
+}
+
+test "forecasts are quick whichever setting keeps the steps, and however far ahead they are" {
+  (hindsight, allowed_lateness) = each((50_000, 0), (0, Int.max_value()))
+  var room = new_room(Settings { hindsight, allowed_lateness, counts_time: each(true, false) })
+  for tick in 1..=50_000 {
+    expect see(edit room, tick, [1, 3]) == :accepted
+    later = tick + (1 << (tick % 63))
+    expect forecast(edit room, later).tick == later
+  }
+}
+
+test "only the first forecast of each length is slow, whatever comes between them" {
+  (size, counts_time) = each((12, true), (40, false))
+  var ring = new_ring(size, Settings { allowed_lateness: 1, counts_time })
+  for tick in 3..=30_000 by 3 {
+    for seen_at in [tick - 1, tick - 2] { expect ring.observe(seen_at, _ => 1.0) == :accepted }
+    ring.advance_to(tick)
+    later = tick + (1 << (tick % 62))
+    expect forecast(edit ring, later).tick == later
+  }
 }
