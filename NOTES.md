@@ -18,6 +18,8 @@
 11. A wild reading gives the same answers, up to rounding, as the tamer one that it's cut down to.
 12. With no sway limit, or with observations that are all within it, every answer is exactly what the likelihoods as given lead to.
 13. The package never stops a program that imports it from being released, whatever its type of state, and nor a library.
+14. A forecast, for any tick from the current one onward, is exactly the estimate that advancing a copy gives.
+15. A forecast changes none of the tracker's later answers, and its work doesn't grow with the number of steps that are kept. The cost of a first gap is paid once, and not for each forecast.
 
 ## Other rules
 - If a state's chances add up to within 1e-12 of 1, they're taken to add up to 1, so that rounding leaves it no chance of staying. A smaller chance of staying than that has to be declared.

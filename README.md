@@ -29,6 +29,7 @@ fn main() {
   now = room.current()
   Console.print(now.probabilities[:occupied].to_fixed(2))  // 0.92
   Console.print(now.state?.name else "unsure")  // occupied
+  Console.print(room.forecast(60).probabilities[:occupied].to_fixed(2))  // 0.61
 
   if room.revised(1) is some(then) {
     Console.print("{then.tick}: {then.probabilities[:occupied].to_fixed(2)}")  // 30: 0.98
@@ -50,8 +51,9 @@ demo/main.stet is a longer example. Build it with `stet build demo/main.stet -o 
 |-|-|
 | `Tracker<State>.new(states, changes, settings)` | Takes each state with its starting weight, and the chances of changing in one tick. A state can be a case of your own type, a Text or an integer. It fails with a `ModelError` that names what's wrong. |
 | `observe(tick, likelihood_in)` | Takes in an observation, as a function that says how likely it would be in each state. It returns `:accepted`, or `:impossible` if no state that's still possible at its tick could have produced it. Then time passes as if nothing had been observed. |
-| `advance_to(tick)` | Lets time pass in silence. To forecast, advance a copy. |
+| `advance_to(tick)` | Lets time pass in silence. That can't be undone, so to look ahead, use `forecast`. |
 | `current()` | Returns an `Estimate`: the `tick`, each state's `probabilities`, and the `state` that's above your threshold, if any. |
+| `forecast(tick)` | Returns exactly the estimate that advancing to a tick would give, but lets no time pass and changes no later answer. The tracker has to be editable, since it keeps the work of crossing the gap for next time. |
 | `revised(steps_back)` | Returns the estimate for an earlier step, given all that's been observed since, or none if it's beyond the hindsight. A step is the start, or a tick with an accepted observation, and the latest is 0 steps back. |
 | `revised_at(tick)` | Does the same for any tick from the oldest of those steps to the current tick. |
 | `expected_ticks()` | Returns the time spent in each state from the starting tick to the current one, given every observation so far. A tick counts toward the state that it starts in. |
@@ -68,7 +70,7 @@ demo/main.stet is a longer example. Build it with `stet build demo/main.stet -o 
 - A change that isn't listed never happens, and what a state's changes leave over is its chance of staying. If you list that too, as a change from the state to itself, its chances have to add up to 1.
 - Starting weights and likelihoods needn't add up to 1, since only their ratios matter. If your densities could underflow to 0, subtract the largest log density from each before you call `exp`, and then raise each result to at least `F64.smallest_normal()`. Otherwise one wild reading can still give a likelihood of 0, which rules its state out, even with a sway limit.
 - A probability is 0 only if its state is ruled out. The tracker's own numbers have a far wider range than an F64, so a state can come back from any amount of evidence against it.
-- `observe` fails with a `Refusal` if its tick is before the start, or is more than the allowed lateness before the latest step's, or if a likelihood is negative or isn't finite. `advance_to` fails if its tick is before the current one.
+- `observe` fails with a `Refusal` if its tick is before the start, or is more than the allowed lateness before the latest step's, or if a likelihood is negative or isn't finite. `advance_to` and `forecast` fail with `:too_early` if their tick is before the current one.
 
 ## Late observations
 
@@ -102,6 +104,10 @@ With n states, crossing a gap takes about n² operations for each bit that's set
 | 100 | false | 55 ms | 0.7 ms |
 | 1,000 | false | 56 s | 70 ms |
 
+**A forecast crosses the gap from the latest step,** and its work doesn't depend on how many steps are kept. If that's the longest gap so far, it pays the single costs above, and the tracker keeps the result, and so the memory. After that, counting time adds nothing to it. With 30 states, the first forecast for 1,440 ticks ahead took 75 ms, and each later one 0.02 ms.
+
+**Advancing a copy gives the same estimate, but can cost far more.** It copies every kept step, which took 20 ms for 86,400 steps of 2 states. And what a copy works out is lost with it, so each one pays the single costs again, which was 70 ms for each of those forecasts with 30 states.
+
 **A late observation goes through the steps after it again,** which takes about one to two times as long as observing them did. The silences between them are still jumped. With 2 states and a step at every tick, one that's 3 steps late takes under 0.001 ms, and one that's 100,000 steps late takes about 50 ms. The average work for an observation that's in order doesn't depend on the allowed lateness.
 
 Only the steps within the hindsight or the allowed lateness are kept, and at most one more. Each holds 2n numbers, and those kept for late observations hold n² more if time is counted. That was about 400 bytes a step for 2 states, and 3 KB for 10. So if the allowed lateness is longer than the run, memory grows with every step.
@@ -114,8 +120,8 @@ These hold for any model and any sequence of calls. The proofs are checked with 
 
 - **No call panics or runs forever,** apart from the two checks at run time below. That doesn't cover running out of memory, or your own code, such as your likelihood function.
 - **A model is accepted exactly when it's valid.** Its states are distinct, and their weights are finite, not negative and not all 0. Each change is between declared states, is listed once and has a chance from 0 to 1. Each state's chances add up to within 1e-12 of 1, or to less if its chance of staying isn't listed. They're added as F64s, in the order that you gave them.
-- **A state that can't be reached at a tick has a probability of exactly zero there,** in both current and revised estimates. If it couldn't be reached at any tick before the current one, its expected time is exactly zero too. Reaching it takes a starting weight above 0, and a chance above 0 for each tick on the way. A move has such a chance exactly when you declared one above 0, or it's a stay and the state's chances fall short of 1 by more than 1e-12.
-- **A probability, current or revised, is zero exactly when the model and the accepted observations rule its state out** at that tick, however long the gaps are. An expected time is zero exactly when no path that they allow has spent a tick in its state.
+- **A state that can't be reached at a tick has a probability of exactly zero there,** in current and revised estimates and in forecasts. If it couldn't be reached at any tick before the current one, its expected time is exactly zero too. Reaching it takes a starting weight above 0, and a chance above 0 for each tick on the way. A move has such a chance exactly when you declared one above 0, or it's a stay and the state's chances fall short of 1 by more than 1e-12.
+- **A probability, whether current, revised or forecast, is zero exactly when the model and the accepted observations rule its state out** at that tick, however long the gaps are. An expected time is zero exactly when no path that they allow has spent a tick in its state.
 - **Hindsight reaches exactly as far as you set it.** The latest step is kept, with the `hindsight` steps before it, or all of them if there are fewer. `revised` answers for just those steps, and `revised_at` for just the ticks from the oldest of them to the current one, whatever the allowed lateness.
 - **An observation is reported as impossible exactly when** its likelihood is 0 in every state that's still possible at its tick, given the accepted observations both before and after it. It then only moves the current tick up to its own, if that's later, and leaves the beliefs, the kept steps, the time that's been counted and the limit on lateness as they were.
 - **A late observation that's accepted takes its place by tick, and replaces no other.** The earlier steps that are still kept are unchanged. The later ones keep their ticks and their observations, and which states they rule out is worked out again.
@@ -123,7 +129,8 @@ These hold for any model and any sequence of calls. The proofs are checked with 
 - **An observation is cut down to your sway limit.** Each likelihood that's above 0 but below the largest divided by the limit is raised to that number, and no other is changed, so no state overtakes another. With no limit, none is changed. That's proved of what's recorded for an observation that makes a new step, late or not. It's only tested for one at the starting tick, or at a tick that already has an observation.
 - **No step is kept that isn't needed.** Each is within the hindsight or the allowed lateness, or is the last one before the earliest tick that would be taken.
 - **A state is named exactly when** the probability that's returned for it leads the threshold, and every other state's, by more than 1e-9. That margin is there so that rounding doesn't break a tie. Within 1e-9 of 1, a probability only has to lead by more than it falls short of 1.
-- **`observe` and `advance_to` fail in just the cases under Calls,** and a call that fails changes nothing.
+- **A forecast leaves what the tracker knows as it was:** the current tick, the beliefs, the kept steps, the time that's been counted and the limit on lateness.
+- **`observe`, `advance_to` and `forecast` fail in just the cases under Calls,** and a call that fails changes nothing.
 
 Your own `stet prove` or `stet release` repeats the proofs that the package's guards rely on, for your type of state. That takes about 20 seconds the first time.
 
@@ -151,4 +158,4 @@ Your own `stet prove` or `stet release` repeats the proofs that the package's gu
 - That a program or a library that imports the package can be released. That's tried with the example above, and with every call for ten types of state.
 - The default settings.
 - Which `ModelError` or `Refusal` a call fails with, and what it names.
-- That a long silence doesn't take long, and nor does that run. The times and the memory under Cost were measured by hand.
+- That a long silence doesn't take long, and nor does that run, or one with a forecast after each reading, however many steps it keeps. The times and the memory under Cost were measured by hand.

@@ -170,6 +170,28 @@ pub fn Tracker.current(self) -> Estimate<State> {
   @estimate(@filter.now, @filter.current())
 }
 
+// Returns exactly what `current` would after `advance_to(tick)`, but lets no time pass, and changes
+// no later answer. It edits the tracker only to keep the work of crossing a gap that long.
+pub fn Tracker.forecast(edit self, tick: Int) -> Estimate<State> fails Refusal {
+  claim fails == (tick < old @filter.now)
+  claim identical(self, Tracker { ..old self, filter: @filter })
+  claim if fails {
+    identical(self, old self)
+  } else {
+    @filter.now == old @filter.now and @filter.knows_same_as(old @filter)
+  }
+
+  claim if succeeds { result.tick == tick and @is_sound(result) }
+  claim if succeeds {
+    every at, state in @states {
+      (result.probabilities[state] != 0.0) == @filter.is_plausible(at, tick)
+    }
+  }
+
+  beliefs = @filter.forecast(tick)
+  @estimate(tick, beliefs)
+}
+
 // Returns the estimate for an earlier step, in the light of all that has been observed since. The
 // latest step is 0 steps back. Returns none if there's no such step, or it's beyond the hindsight.
 pub fn Tracker.revised(self, steps_back: Int) -> Estimate<State>? {

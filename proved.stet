@@ -38,6 +38,13 @@ pub fn advance_anywhere(edit tracker: Tracker<Text>, tick: Int) {
   tracker.advance_to(tick)
 }
 
+pub fn forecast_anywhere(edit tracker: Tracker<Text>, tick: Int) -> Estimate<Text> {
+  claim never panics except [scale_overflowed]
+  claim terminates
+
+  tracker.forecast(tick)
+}
+
 pub fn ask_everything(
   tracker: Tracker<Text>,
   steps_back: Int,

@@ -417,6 +417,32 @@ pub fn Filter.current(self) -> Vector {
   @sized(vectors.normalized(@predicted(@latest, @now)))
 }
 
+// Returns what `current` would after advancing to a tick. It keeps the leaps that it prepares, so
+// that the next forecast needn't work them out again.
+pub fn Filter.forecast(edit self, tick: Int) -> Vector fails Refusal {
+  claim fails == (tick < old @now)
+  claim if fails {
+    identical(self, old self)
+  } else {
+    @now == old @now and @knows_same_as(old self)
+  }
+
+  claim if succeeds { result.size == @state_count }
+  claim if succeeds {
+    every state in 0..@size() { has_weight(result, state) == @is_plausible(state, tick) }
+  }
+
+  claim if succeeds {
+    every state in 0..@size() {
+      if has_weight(result, state) { @is_reachable(state, tick) }
+    }
+  }
+
+  if tick < @now { fail :too_early(@now) }
+  @chain.prepare(tick - @latest.tick)
+  @sized(vectors.normalized(@predicted(@latest, tick)))
+}
+
 pub fn Filter.expected_ticks(self) -> Vector {
   proved require @timed_states() == @size()
   claim result.size == @state_count

@@ -37,7 +37,9 @@ fn is_tracked<State: Key + Copy + Owned + Shown>(first: State, second: State) ->
   })
 
   tracker.advance_to(3)
+  ahead = tracker.forecast(9)
   asked.size == 2
+    and ahead.state == second
     and tracker.current().state == second
     and tracker.revised(0)?.state == second
     and tracker.revised_at(0)?.state == first

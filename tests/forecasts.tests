@@ -1,15 +1,33 @@
 // What a forecast says, and what it costs. The tests of its speed rely on the usual limit of 30 s.
 // They take a few seconds at most, and would take many minutes if a forecast did needless work.
 
-import beliefs { Estimate, Settings, Tracker }
-import ./examples { new_room, see }
+import beliefs { Settings, Tracker }
+import ./examples { chance, new_room, occupied, see, times }
 import ./helpers { new_tracker }
 
-// This is how the README says to forecast.
-fn forecast(edit tracker: Tracker<Int>, tick: Int) -> Estimate<Int> {
-  var ahead = copy tracker
-  ahead.advance_to(tick)
-  ahead.current()
+test "a forecast leaves no trace" {
+  var room = new_room(Settings { allowed_lateness: 5 })
+  expect see(edit room, 4, [1, 10]) == :accepted
+  for (tick, expected) in [(4, "0.856278"), (6, "0.589576"), (1_000_000_000_000, "0.333333")] {
+    forecast = room.forecast(tick)
+    expect forecast.tick == tick and forecast.state is none
+    expect chance(forecast, occupied) == expected
+  }
+
+  expect room.forecast(3) fails :too_early(4)
+  expect room.current().tick == 4 and times(room) == ["1.355917", "2.644083"]
+
+  expect see(edit room, 5, [1, 10]) == :accepted
+  expect see(edit room, 3, [10, 1]) == :accepted
+  expect room.current().tick == 5 and chance(room.current(), occupied) == "0.920491"
+}
+
+test "a forecast can't be for a silent tick that has passed" {
+  var room = new_room(Settings { allowed_lateness: 100 })
+  room.advance_to(10)
+  before = copy room
+  expect room.forecast(each(9, -1, Int.min_value())) fails :too_early(10)
+  expect room == before
 }
 
 // Each state changes to either neighbor with a chance of 0.01.
@@ -31,7 +49,7 @@ fn sum_of_forecasts(take tracker: Tracker<Int>, readings: Int, ahead: Int) -> Te
   var sum = 0.0
   for tick in 1..=readings {
     _ = tracker.observe(tick, state => if state == tick / 50 % size { 0.9 } else { 0.1 })
-    sum += forecast(edit tracker, tick + ahead).probabilities[0]
+    sum += tracker.forecast(tick + ahead).probabilities[0]
   }
 
   sum.to_fixed(6)
@@ -52,7 +70,7 @@ test "forecasts are quick whichever setting keeps the steps, and however far ahe
   for tick in 1..=50_000 {
     expect see(edit room, tick, [1, 3]) == :accepted
     later = tick + (1 << (tick % 63))
-    expect forecast(edit room, later).tick == later
+    expect room.forecast(later).tick == later
   }
 }
 
@@ -63,6 +81,6 @@ test "only the first forecast of each length is slow, whatever comes between the
     for seen_at in [tick - 1, tick - 2] { expect ring.observe(seen_at, _ => 1.0) == :accepted }
     ring.advance_to(tick)
     later = tick + (1 << (tick % 62))
-    expect forecast(edit ring, later).tick == later
+    expect ring.forecast(later).tick == later
   }
 }
