@@ -129,6 +129,7 @@ These hold for any model and any sequence of calls. The proofs are checked with 
 - **An observation is cut down to your sway limit.** Each likelihood that's above 0 but below the largest divided by the limit is raised to that number, and no other is changed, so no state overtakes another. With no limit, none is changed. That's proved of what's recorded for an observation that makes a new step, late or not. It's only tested for one at the starting tick, or at a tick that already has an observation.
 - **No step is kept that isn't needed.** Each is within the hindsight or the allowed lateness, or is the last one before the earliest tick that would be taken.
 - **A state is named exactly when** the probability that's returned for it leads the threshold, and every other state's, by more than 1e-9. That margin is there so that rounding doesn't break a tie. Within 1e-9 of 1, a probability only has to lead by more than it falls short of 1.
+- **A forecast is exactly the estimate that advancing a copy gives,** to the last bit.
 - **A forecast leaves what the tracker knows as it was:** the current tick, the beliefs, the kept steps, the time that's been counted and the limit on lateness.
 - **`observe`, `advance_to` and `forecast` fail in just the cases under Calls,** and a call that fails changes nothing.
 
@@ -154,6 +155,7 @@ Your own `stet prove` or `stet release` repeats the proofs that the package's gu
   Fewer digits are right after an observation that the model made all but impossible. If states that are left with a chance of 1/8 in each tick are seen to have lasted for 10^9 ticks, about 9 digits of the split between them are right. After 2^62 ticks, none are.
 - That the order of arrival changes those values only by rounding. Besides the comparisons above, one run of 200,000 observations is compared with the same ones in order.
 - That a wild reading gives the same answers as the one that it's cut down to, by those comparisons, and that a sway limit that every observation is within changes no answer, even in its rounding.
+- That the work that a forecast keeps changes no later answer, even in its rounding.
 - That the margin of 1e-9 keeps rounding from naming a state, in models whose exact probabilities are known.
 - That a program or a library that imports the package can be released. That's tried with the example above, and with every call for ten types of state.
 - The default settings.

@@ -62,3 +62,14 @@ pub fn count_time(tracker: Tracker<Text>) -> Map<Text, F64>? {
 
   if tracker.settings.counts_time { tracker.expected_ticks() } else { none }
 }
+
+pub fn forecast_matches_advancing(edit tracker: Tracker<Text>, tick: Int) -> ProofOnly<Bool> {
+  // The two calls' own claims say that they fail for the same ticks.
+  claim if succeeds { result }
+
+  var advanced = copy tracker
+  advanced.advance_to(tick)
+  expected = advanced.current()
+  forecast = tracker.forecast(tick)
+  proof_only(identical(forecast, expected))
+}

@@ -1,9 +1,9 @@
 // What a forecast says, and what it costs. The tests of its speed rely on the usual limit of 30 s.
 // They take a few seconds at most, and would take many minutes if a forecast did needless work.
 
-import beliefs { Settings, Tracker }
+import beliefs { Outcome, Settings, Tracker }
 import ./examples { chance, new_room, occupied, see, times }
-import ./helpers { new_tracker }
+import ./helpers { Levels, StateCount, most_states, new_tracker, shares_or_sure }
 
 test "a forecast leaves no trace" {
   var room = new_room(Settings { allowed_lateness: 5 })
@@ -28,6 +28,58 @@ test "a forecast can't be for a silent tick that has passed" {
   before = copy room
   expect room.forecast(each(9, -1, Int.min_value())) fails :too_early(10)
   expect room == before
+}
+
+type Bits = Int where 0 <= it <= 60
+
+// A gap is scrambled, so that a small generated number still sets bits all through it.
+data Gap { bits: Bits, seed: u64 }
+
+fn Gap.ticks(self) -> Int { Int((@seed *% 0x9e37_79b9_7f4a_7c15) % u64(1 << @bits)) }
+
+type Event = wait(Gap) | see(Gap, Levels) | see_late(Gap, Levels)
+
+// Each round has a forecast for some ticks ahead, and then an event.
+type Rounds = List<(Gap, Event)> where it.size <= 7
+
+test "a forecast is what advancing a copy gives, and doesn't even change later rounding" (
+  size: StateCount,
+  start: Levels,
+  rows: [Levels; most_states],
+  rounds: Rounds,
+) {
+  // A slow model hasn't settled by the end of a long gap.
+  pace = each(1.0, 1e-15)
+  chances =
+    List.filled_by(size, from => shares_or_sure(rows[from], size, from).map(share => share * pace))
+  settings = Settings { confidence: 0.5, allowed_lateness: Int.max_value() }
+  var asked = new_tracker(shares_or_sure(start, size, 0), chances, settings)
+  var unasked = copy asked
+  for (ahead, event) in rounds {
+    now = unasked.current().tick
+    var advanced = copy unasked
+    advanced.advance_to(now + ahead.ticks())
+    expect asked.forecast(now + ahead.ticks()) == advanced.current()
+
+    expect event.happen(edit asked) == event.happen(edit unasked)
+    expect asked.current() == unasked.current()
+    expect asked.expected_ticks() == unasked.expected_ticks()
+    expect asked.revised_at(now / 2) == unasked.revised_at(now / 2)
+    for back in 0..=rounds.size { expect asked.revised(back) == unasked.revised(back) }
+  }
+}
+
+fn Event.happen(self, edit tracker: Tracker<Int>) -> Outcome? {
+  now = tracker.current().tick
+  match self {
+    :wait(gap) => {
+      tracker.advance_to(now + gap.ticks())
+      none
+    }
+    :see(gap, levels) => tracker.observe(now + gap.ticks(), state => F64(levels[state]))
+    :see_late(gap, levels) =>
+      tracker.observe(max(now - gap.ticks(), 0), state => F64(levels[state]))
+  }
 }
 
 // Each state changes to either neighbor with a chance of 0.01.
