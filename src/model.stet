@@ -214,10 +214,10 @@ pub spec fn declared_total<State: Key>(from: State, changes: [Change<State>]) ->
   if last.from == from { before + last.chance } else { before }
 }
 
-// These spell out the 1e-12 that NOTES.md promises, so that a change to `tolerance` breaks a proof.
-spec fn is_under_one(total: F64) -> Bool { total - 1.0 < -1e-12 }
+// These spell out the 1e-6 that NOTES.md promises, so that a change to `tolerance` breaks a proof.
+spec fn is_under_one(total: F64) -> Bool { total - 1.0 < -1e-6 }
 
-spec fn is_over_one(total: F64) -> Bool { total - 1.0 > 1e-12 }
+spec fn is_over_one(total: F64) -> Bool { total - 1.0 > 1e-6 }
 
 // Whether a row gives a chance to just those states that `from` is declared to change to, and to
 // `from` itself if those chances leave some over.

@@ -38,3 +38,27 @@ test "a chance of staying that's below 1e-6 counts only if it's declared" {
   expect staying(after_a_tick([(:running, 0.9999999)])) == 0.0
   expect staying(after_a_tick([(:running, 0.9999999), (:starting, 1e-7)])).is_near(1e-7, 1e-20)
 }
+
+// A state's chances are in proportion to these. The first is for staying. With so few, none is
+// between 0 and 1e-6, where a stay would have to be declared.
+type Odds = List<u16> where 2 <= it.size <= 12
+
+test "holding the chances in 32 bits rules no state in or out" (any_odds: Odds) {
+  var odds = copy any_odds
+  odds[0] = each(0, odds[0])
+  total = odds.sum(share => Int(share))
+  if total == 0 { return }
+
+  first_declared = each(0, 1)
+  var changes = List<Change<Int>>()
+  for to in first_declared..odds.size {
+    changes.push(Change { from: 0, to, chance: F32(odds[to]) / F32(total) })
+  }
+
+  states = List.filled_by(odds.size, state => (Int(state), if state == 0 { 1.0 } else { 0.0 }))
+  var tracker = Tracker<Int>.new(states, changes)
+  for state, probability in tracker.forecast(1).probabilities {
+    expect (probability == 0.0) == (odds[state] == 0)
+    expect probability.is_near(F64(odds[state]) / F64(total), 2e-7)
+  }
+}
