@@ -22,7 +22,7 @@
 15. A forecast changes none of the tracker's later answers, and its work doesn't grow with the number of steps that are kept. The cost of a first gap is paid once, and not for each forecast.
 
 ## Other rules
-- If a state's chances add up to within 1e-12 of 1, they're taken to add up to 1, so that rounding leaves it no chance of staying. A smaller chance of staying than that has to be declared.
+- Whether a state's chances are within 1e-6 of 1 goes by their sum as F64s, so rounding decides at the very limit. A lone chance of 0.999999 is just outside it, and leaves a chance of staying.
 - A probability or an expected time that's above zero but below the smallest normal F64, about 2e-308, is returned as that number.
 - Several observations at one tick are treated as independent, and make one step. One at the starting tick is part of the start.
 - An observation that arrives after the time has been advanced past it counts at its own tick, and the current tick stays where it is.

@@ -68,6 +68,7 @@ demo/main.stet is a longer example. Build it with `stet build demo/main.stet -o 
 | `sway_limit` | none | The largest factor by which one observation can favor a state over another whose likelihood isn't 0. It's finite, and at least 1. |
 
 - A change that isn't listed never happens, and what a state's changes leave over is its chance of staying. If you list that too, as a change from the state to itself, its chances have to add up to 1.
+- **If a state's chances add up to within 1e-6 of 1, they're scaled to add up to 1,** so that rounding, even to 32 bits, leaves it no chance of staying. A chance of staying of about 1e-6 or less has to be listed, and then it counts, however small it is. A total that's any further above 1 is refused, and so is any single chance above 1.
 - Starting weights and likelihoods needn't add up to 1, since only their ratios matter. If your densities could underflow to 0, subtract the largest log density from each before you call `exp`, and then raise each result to at least `F64.smallest_normal()`. Otherwise one wild reading can still give a likelihood of 0, which rules its state out, even with a sway limit.
 - A probability is 0 only if its state is ruled out. The tracker's own numbers have a far wider range than an F64, so a state can come back from any amount of evidence against it.
 - `observe` fails with a `Refusal` if its tick is before the start, or is more than the allowed lateness before the latest step's, or if a likelihood is negative or isn't finite. `advance_to` and `forecast` fail with `:too_early` if their tick is before the current one.
@@ -119,8 +120,8 @@ Only the steps within the hindsight or the allowed lateness are kept, and at mos
 These hold for any model and any sequence of calls. The proofs are checked with states of type Text, and with a likelihood function that may give any number for each state. They say which probabilities and times are zero, and not what the others are. Beyond which results are zero, the tracker's arithmetic is only tested. That includes converting your numbers to its own, and the comparing and dividing that the sway limit does.
 
 - **No call panics or runs forever,** apart from the two checks at run time below. That doesn't cover running out of memory, or your own code, such as your likelihood function.
-- **A model is accepted exactly when it's valid.** Its states are distinct, and their weights are finite, not negative and not all 0. Each change is between declared states, is listed once and has a chance from 0 to 1. Each state's chances add up to within 1e-12 of 1, or to less if its chance of staying isn't listed. They're added as F64s, in the order that you gave them.
-- **A state that can't be reached at a tick has a probability of exactly zero there,** in current and revised estimates and in forecasts. If it couldn't be reached at any tick before the current one, its expected time is exactly zero too. Reaching it takes a starting weight above 0, and a chance above 0 for each tick on the way. A move has such a chance exactly when you declared one above 0, or it's a stay and the state's chances fall short of 1 by more than 1e-12.
+- **A model is accepted exactly when it's valid.** Its states are distinct, and their weights are finite, not negative and not all 0. Each change is between declared states, is listed once and has a chance from 0 to 1. Each state's chances add up to within 1e-6 of 1, or to less if its chance of staying isn't listed. They're added as F64s, in the order that you gave them.
+- **A state that can't be reached at a tick has a probability of exactly zero there,** in current and revised estimates and in forecasts. If it couldn't be reached at any tick before the current one, its expected time is exactly zero too. Reaching it takes a starting weight above 0, and a chance above 0 for each tick on the way. A move has such a chance exactly when you declared one above 0, or it's a stay and the state's chances fall short of 1 by more than 1e-6.
 - **A probability, whether current, revised or forecast, is zero exactly when the model and the accepted observations rule its state out** at that tick, however long the gaps are. An expected time is zero exactly when no path that they allow has spent a tick in its state.
 - **Hindsight reaches exactly as far as you set it.** The latest step is kept, with the `hindsight` steps before it, or all of them if there are fewer. `revised` answers for just those steps, and `revised_at` for just the ticks from the oldest of them to the current one, whatever the allowed lateness.
 - **An observation is reported as impossible exactly when** its likelihood is 0 in every state that's still possible at its tick, given the accepted observations both before and after it. It then only moves the current tick up to its own, if that's later, and leaves the beliefs, the kept steps, the time that's been counted and the limit on lateness as they were.
@@ -156,6 +157,7 @@ Your own `stet prove` or `stet release` repeats the proofs that the package's gu
 - That the order of arrival changes those values only by rounding. Besides the comparisons above, one run of 200,000 observations is compared with the same ones in order.
 - That a wild reading gives the same answers as the one that it's cut down to, by those comparisons, and that a sway limit that every observation is within changes no answer, even in its rounding.
 - That the work that a forecast keeps changes no later answer, even in its rounding.
+- That rounding a state's chances to 32 bits rules no state in or out, for up to 12 chances that are each 0 or above 1e-6.
 - That the margin of 1e-9 keeps rounding from naming a state, in models whose exact probabilities are known.
 - That a program or a library that imports the package can be released. That's tried with the example above, and with every call for ten types of state.
 - The default settings.

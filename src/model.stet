@@ -3,9 +3,9 @@
 import ./vectors { Matrix, Vector, has_any_weight, has_no_dead_end, has_weight }
 import ./weight { Weight, is_weight }
 
-// Chances whose total is this close to 1 are taken to add up to 1. In floats, 0.7 + 0.2 + 0.1 falls
-// short by 1e-16, which mustn't become a chance of staying in a state that's always left.
-const tolerance = 1e-12
+// Chances whose total is this close to 1 are scaled to add up to 1. In 32 bits, 0.9 and 0.1 fall
+// short by 2e-8, which mustn't become a chance of staying in a state that's always left.
+const tolerance = 1e-6
 
 type Chance = F64 where 0.0 <= it <= 1.0
 
@@ -214,7 +214,7 @@ pub spec fn declared_total<State: Key>(from: State, changes: [Change<State>]) ->
   if last.from == from { before + last.chance } else { before }
 }
 
-// These spell out the 1e-6 that NOTES.md promises, so that a change to `tolerance` breaks a proof.
+// These spell out the 1e-6 that the README promises, so that changing `tolerance` breaks a proof.
 spec fn is_under_one(total: F64) -> Bool { total - 1.0 < -1e-6 }
 
 spec fn is_over_one(total: F64) -> Bool { total - 1.0 > 1e-6 }

@@ -27,15 +27,15 @@ test "rounding leaves no chance of staying in a state that's always left" {
   expect from_red([(:amber, 0.34), (:green, 0.56), (:off, 0.1)]).chances[0][0] == :zero
 }
 
-test "chances within 1e-12 of 1 are taken to add up to 1" {
-  nearly_half = 0.5 + each(-0.99e-12, 0.99e-12)
+test "chances within 1e-6 of 1 are scaled to add up to 1" {
+  nearly_half = 0.5 + each(-1.0, 1.0) * each(0.99e-12, 1.01e-12, 1e-9, 0.99e-6)
   row = floats(from_red([(:green, 0.5), (:off, nearly_half)]).chances[0])
   expect row[0] == 0.0 and row.sum().is_near(1.0, 1e-15)
   expect floats(from_red([(:red, 0.5), (:off, nearly_half)]).chances[0]).sum().is_near(1.0, 1e-15)
 }
 
 test "chances that are any further from 1 leave a chance of staying, or are refused" {
-  off_by = each(1.01e-12, 1e-9, 0.0005)
+  off_by = each(1.01e-6, 1e-5, 0.0005)
   expect floats(from_red([(:green, 1.0 - off_by)]).chances[0])[0].is_near(off_by, 1e-16)
   expect from_red([(:green, 0.5), (:off, 0.5 + off_by)]) fails :bad_total("red", _)
   expect from_red([(:red, 0.5), (:off, 0.5 - off_by)]) fails :bad_total("red", _)
@@ -61,7 +61,7 @@ test "a change has to be between declared states" {
 }
 
 test "bad chances are refused" {
-  expect from_red([(:off, each(-0.1, 1.1, F64.nan()))]) fails :bad_chance("red", "off")
+  expect from_red([(:off, each(-0.1, 1.0000001, 1.1, F64.nan()))]) fails :bad_chance("red", "off")
   expect from_red([(:off, 0.1), (:off, 0.1)]) fails :repeated_change("red", "off")
   expect from_red([(:off, 0.75), (:green, 0.5)]) fails :bad_total("red", _)
   expect from_red([(:red, 0.25), (:green, 0.5)]) fails :bad_total("red", _)
