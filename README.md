@@ -62,10 +62,12 @@ demo/main.stet is a longer example. Build it with `stet build demo/main.stet -o 
 |-|-|-|
 | `confidence` | 0.95 | A state is named only if its probability is above this. It's at least 0, and less than 1. |
 | `hindsight` | 8 | How many steps back can be revised. |
-| `start_tick` | 0 | The tick that the starting weights describe. It can't be negative. |
+| `start_tick` | 0 | The tick that the starting weights describe. It can't be negative. Set it if your ticks are clock times. |
 | `counts_time` | true | Turn it off if you have many states and don't need `expected_ticks`, which then panics. |
 | `allowed_lateness` | 0 | How many ticks before the latest step an observation may be for. It can't be negative, and may be as large as any tick. |
 | `sway_limit` | none | The largest factor by which one observation can favor a state over another whose likelihood isn't 0. It's finite, and at least 1. |
+
+**All the time from the starting tick counts, even before your first observation.** If your ticks are clock times, such as Unix times, set `start_tick` to the time at which your starting weights hold, in the same unit. That's usually when you start tracking, or your earliest reading's time. With the default of 0, the tracker first lets every tick since 1970 pass in silence. A pump that can only break for good is then named as broken, even after an hour of healthy readings, and the expected times count those years too.
 
 - A change that isn't listed never happens, and what a state's changes leave over is its chance of staying. If you list that too, as a change from the state to itself, its chances have to add up to 1.
 - **If a state's chances add up to within 1e-6 of 1, they're scaled to add up to 1,** so that rounding, even to 32 bits, leaves it no chance of staying. A chance of staying of about 1e-6 or less has to be listed, and then it counts, however small it is. A total that's any further above 1 is refused, and so is any single chance above 1.

@@ -27,7 +27,8 @@ pub data Settings {
   // How many steps back an estimate can be revised. A step is the start, or a tick at which an
   // observation was accepted.
   hindsight: Size = 8,
-  // The tick that the starting weights describe.
+  // The tick that the starting weights describe. All the time from then on counts, so if your ticks
+  // are clock times, set it to the time at which you start tracking.
   start_tick: Tick = 0,
   // Whether `expected_ticks` can be called. It multiplies the time and memory that a tracker needs
   // by about its number of states.

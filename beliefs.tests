@@ -296,3 +296,24 @@ test "a state that's nearly always left may still be seen to stay" {
   expect are_near(fuse.current().probabilities, [0.0005, 0.9995])
   expect fuse.observe(1, state => if state == "whole" { 1.0 } else { 0.0 }) == :accepted
 }
+
+test "all the time from the starting tick counts, even if the ticks are clock times" {
+  first = 1_799_362_800
+  (settings, state, probability) = each(
+    (Settings { start_tick: first }, Pump.healthy, "0.999999"),
+    (Settings {}, Pump.broken, "1.000000"),
+  )
+
+  var pump = Tracker<Pump>.new(
+    [(:healthy, 1.0), (:broken, 0.0)],
+    [Change { from: :healthy, to: :broken, chance: 0.0001 }],
+    settings,
+  )
+
+  for tick in first..first + 3600 {
+    expect pump.observe(tick, actual => if actual == :healthy { 100.0 } else { 1.0 }) == :accepted
+  }
+
+  expect pump.current().state == state
+  expect pump.current().probabilities[state].to_fixed(6) == probability
+}
