@@ -1,7 +1,6 @@
 # Notes
 
 ## Open questions about the spec
-- **Does the sway limit raise a likelihood of exactly 0?** No. The ticket limits one that's "tiny", by "a factor", and doesn't mention 0, which says that a state couldn't have produced the reading at all. Raising it would accept an observation that's impossible in every plausible state and let it change the beliefs, against SPEC.md and rule 3. So a 0 still rules its state out, even if it came from a density that underflowed. The README says how to avoid that.
 - **Does rule 13 cover an importer that says `must not panic`?** No. That line refuses the package's one `panic`, for an exponent that overflows after more than 2^120 observations. Removing it would take a silently wrong number, against rule 5, or a limit on observations that SPEC.md doesn't give. `must only panic explicitly` works.
 
 ## Rules that must always hold
