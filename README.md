@@ -2,7 +2,7 @@
 
 Keeps running probabilities over hidden states, such as whether a room is occupied, from noisy observations at irregular times. It runs the forward algorithm for a hidden Markov model, jumps across silent ticks, revises its last few estimates with hindsight, takes in observations that arrive late, and can limit how far one wild reading sways it.
 
-Add it to a program with `stet add DIR sensors/beliefs`, where DIR is this folder.
+Add it to a program with `stet add DIR sensors/beliefs`, where DIR is this folder. A library adds it the same way. If that's for Python or Rust, its exports have to use its own types in place of this package's settings, changes, outcomes and failures.
 
 ```stet
 import sensors/beliefs { Change, Settings, Tracker }
@@ -161,7 +161,7 @@ Your own `stet prove` or `stet release` repeats the proofs that the package's gu
 - That the work that a forecast keeps changes no later answer, even in its rounding.
 - That rounding a state's chances to 32 bits rules no state in or out, for up to 12 chances that are each 0 or above 1e-6.
 - That the margin of 1e-9 keeps rounding from naming a state, in models whose exact probabilities are known.
-- That a program or a library that imports the package can be released. That's tried with the example above, and with every call for ten types of state.
+- That a program or a library that imports the package can be released. That's tried with the example above, with every call for ten types of state, and with libraries for Stet, Python, C, JavaScript and WebAssembly.
 - The default settings.
 - Which `ModelError` or `Refusal` a call fails with, and what it names.
 - That a long silence doesn't take long, and nor does that run, or one with a forecast after each reading, however many steps it keeps. The times and the memory under Cost were measured by hand.

@@ -79,10 +79,12 @@ fn checked_states<State: Key + Copy + Owned + Shown>(
   starting_weights: [(State, F64)],
 ) -> (List<State>, Vector) fails ModelError {
   claim succeeds == is_valid_start(starting_weights)
+
+  // This has to stand alone, so that an importer can prove Model's `where` without the long proofs.
+  claim if succeeds { result.1.size == result.0.size }
   claim if succeeds {
     result.0 == starting_weights.map(pair => pair.0)
       and are_distinct(result.0)
-      and result.1.size == result.0.size
       and has_any_weight(result.1)
       and every at, pair in starting_weights { has_weight(result.1, at) == (pair.1 > 0.0) }
   }
