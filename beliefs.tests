@@ -1,20 +1,7 @@
-type Pump = healthy | worn | broken | spare
-
-// A pump wears and then breaks, and nothing turns it into a spare.
-fn new_pump(settings: Settings = Settings {}) -> Tracker<Pump> {
-  Tracker<Pump>.new(
-    [(:healthy, 1.0), (:worn, 0.0), (:broken, 0.0), (:spare, 0.0)],
-    [
-      Change { from: :healthy, to: :worn, chance: 0.25 },
-      Change { from: :worn, to: :broken, chance: 0.5 },
-      Change { from: :spare, to: :healthy, chance: 0.5 },
-    ],
-    settings,
-  )
-}
+import ./tests/helpers { Pump, new_wearing_pump }
 
 test "beliefs spread by one change in each tick" {
-  var pump = new_pump(Settings { start_tick: 100 })
+  var pump = new_wearing_pump(Settings { start_tick: 100 })
   expect pump.current().tick == 100
   expect pump.current().probabilities.keys() == Pump.all
   expect pump.current().probabilities.values() == [1.0, 0.0, 0.0, 0.0]
@@ -28,21 +15,21 @@ test "beliefs spread by one change in each tick" {
 }
 
 test "after the longest silence, only the state that can't be reached is ruled out" {
-  var pump = new_pump()
+  var pump = new_wearing_pump()
   pump.advance_to(Int.max_value())
   least = F64.smallest_normal()
   expect pump.current().probabilities.values() == [least, least, 1.0, 0.0]
 }
 
 test "advancing a tick at a time gives exactly what one jump does" {
-  var stepped = new_pump(), jumped = new_pump()
+  var stepped = new_wearing_pump(), jumped = new_wearing_pump()
   for tick in 0..=300 { stepped.advance_to(tick) }
   jumped.advance_to(300)
   expect stepped.current() == jumped.current()
 }
 
 test "time can't go back" {
-  var pump = new_pump()
+  var pump = new_wearing_pump()
   pump.advance_to(5)
   before = pump.current()
   expect pump.advance_to(each(4, -1, Int.min_value())) fails :too_early(5)
@@ -64,14 +51,14 @@ fn are_near<State: Key>(actual: Map<State, F64>, expected: [F64]) -> Bool {
 
 test "an observation weighs each state by its likelihood, on any scale" {
   scale = each(1.0, 1e-300, 1e308)
-  var pump = new_pump()
+  var pump = new_wearing_pump()
   expect pump.observe(1, state => rattle(state) * scale) == :accepted
   expect pump.current().tick == 1
   expect are_near(pump.current().probabilities, [0.25, 0.75, 0.0, 0.0])
 }
 
 test "two observations at one tick both count" {
-  var pump = new_pump()
+  var pump = new_wearing_pump()
   for _ in 0..2 { expect pump.observe(1, rattle) == :accepted }
   expect are_near(pump.current().probabilities, [1.0 / 28.0, 27.0 / 28.0, 0.0, 0.0])
 }
@@ -79,7 +66,7 @@ test "two observations at one tick both count" {
 test "an impossible observation is reported, and is the same as silence" {
   // No pump is ever a spare, and none can break within a tick of being healthy.
   (tick, seen) = each((9, Pump.spare), (4, Pump.broken), (3, Pump.worn))
-  var pump = new_pump()
+  var pump = new_wearing_pump()
   expect pump.observe(3, state => only(state, :healthy)) == :accepted
   var silent = copy pump
 
@@ -105,13 +92,13 @@ test "a state comes back from far below the smallest F64" {
 }
 
 test "a pump may still be found healthy after the longest silence" {
-  var pump = new_pump()
+  var pump = new_wearing_pump()
   expect pump.observe(Int.max_value(), state => only(state, :healthy)) == :accepted
   expect pump.current().probabilities.values() == [1.0, 0.0, 0.0, 0.0]
 }
 
 test "an observation may arrive after the time has been advanced past it" {
-  var late = new_pump(), prompt = new_pump()
+  var late = new_wearing_pump(), prompt = new_wearing_pump()
   late.advance_to(10)
   expect late.observe(4, rattle) == :accepted
   expect prompt.observe(4, rattle) == :accepted
@@ -120,7 +107,7 @@ test "an observation may arrive after the time has been advanced past it" {
 }
 
 test "an observation that's refused changes nothing" {
-  var pump = new_pump()
+  var pump = new_wearing_pump()
   expect pump.observe(5, rattle) == :accepted
   before = copy pump
   expect pump.observe(each(4, -1, Int.min_value()), rattle) fails :too_early(5)
@@ -173,7 +160,7 @@ test "rounding doesn't lift a state over the threshold" {
 }
 
 test "a state stops being named as silence wears the confidence away" {
-  var pump = new_pump(Settings { confidence: 0.7 })
+  var pump = new_wearing_pump(Settings { confidence: 0.7 })
   for (tick, state) in [(1, some(Pump.healthy)), (2, none), (20, some(Pump.broken))] {
     pump.advance_to(tick)
     expect pump.current().state == state
@@ -204,7 +191,7 @@ test "a second day's umbrella makes rain on the first day likelier" {
 }
 
 test "hindsight fills in the silent ticks" {
-  var pump = new_pump()
+  var pump = new_wearing_pump()
   expect pump.observe(2, state => only(state, :broken)) == :accepted
   expect pump.revised_at(1)?.probabilities.values() == [0.0, 1.0, 0.0, 0.0]
 
@@ -213,7 +200,7 @@ test "hindsight fills in the silent ticks" {
 }
 
 test "hindsight reaches back the given number of steps, and no further" {
-  var pump = new_pump(Settings { hindsight: 2 })
+  var pump = new_wearing_pump(Settings { hindsight: 2 })
   expect pump.revised(0) == pump.current() and pump.revised(1) is none
 
   // A second observation at a tick isn't a step, and nor is an impossible one or a silence.
@@ -228,7 +215,7 @@ test "hindsight reaches back the given number of steps, and no further" {
 }
 
 test "the time in each state adds up each tick's probability" {
-  var pump = new_pump(Settings { start_tick: 100 })
+  var pump = new_wearing_pump(Settings { start_tick: 100 })
   expect pump.expected_ticks().values() == [0.0, 0.0, 0.0, 0.0]
 
   pump.advance_to(103)
@@ -236,7 +223,7 @@ test "the time in each state adds up each tick's probability" {
 }
 
 test "over the longest silence, a pump spends its mean lifetime in each state" {
-  var pump = new_pump()
+  var pump = new_wearing_pump()
   pump.advance_to(Int.max_value())
   ticks = pump.expected_ticks()
   expect ticks[:healthy].is_near(4.0, 1e-12) and ticks[:worn].is_near(2.0, 1e-12)
@@ -244,7 +231,7 @@ test "over the longest silence, a pump spends its mean lifetime in each state" {
 }
 
 test "an observation revises the time spent long before it, even with no hindsight" {
-  var pump = new_pump(Settings { hindsight: 0 })
+  var pump = new_wearing_pump(Settings { hindsight: 0 })
   for tick in 1..1000 { expect pump.observe(tick, rattle) == :accepted }
   expect pump.expected_ticks()[:healthy] < 2.0
 
@@ -255,7 +242,7 @@ test "an observation revises the time spent long before it, even with no hindsig
 }
 
 test "a tracker that doesn't count time has the same beliefs" {
-  var counting = new_pump(), light = new_pump(Settings { counts_time: false })
+  var counting = new_wearing_pump(), light = new_wearing_pump(Settings { counts_time: false })
   for tick in [3, 4, 40] {
     expect light.observe(tick, rattle) == counting.observe(tick, rattle)
   }

@@ -2,8 +2,10 @@
 // They take a few seconds at most, and would take many minutes if a forecast did needless work.
 
 import beliefs { Outcome, Settings, Tracker }
-import ./examples { chance, new_room, occupied, see, times }
-import ./helpers { Levels, StateCount, most_states, new_tracker, shares_or_sure }
+import ./helpers {
+  Levels, StateCount, chance, most_states, new_room, new_tracker, occupied, see, shares_or_sure,
+  times,
+}
 
 test "a forecast leaves no trace" {
   var room = new_room(Settings { allowed_lateness: 5 })

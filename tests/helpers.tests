@@ -1,6 +1,7 @@
-// What the comparisons with a reference share. It's all in plain floats.
+// What the tests share: generated models, those of the worked examples, and short ways to feed and
+// read a tracker. It's all in plain floats, and uses only the package's public calls.
 
-import beliefs { Change, Settings, Tracker }
+import beliefs { Change, Estimate, Outcome, Settings, Tracker }
 
 pub const most_states = 6
 
@@ -43,4 +44,54 @@ pub fn new_tracker(start: [F64], chances: [Numbers], settings: Settings) -> Trac
 
   states = List.filled_by(start.size, state => (Int(state), start[state]))
   Tracker<Int>.new(states, changes, settings)
+}
+
+// A room is empty, which is state 0, or occupied.
+pub const occupied = 1
+pub const room_chances: List<Numbers> = [[0.9, 0.1], [0.2, 0.8]]
+
+pub fn new_room(settings: Settings) -> Tracker<Int> {
+  new_tracker([1.0, 1.0], room_chances, settings)
+}
+
+pub const healthy = 0
+pub const broken = 1
+
+// A pump starts out healthy, and once it's broken it never mends.
+pub fn new_two_state_pump(settings: Settings) -> Tracker<Int> {
+  new_tracker([1.0, 0.0], [[0.9, 0.1], [0.0, 1.0]], settings)
+}
+
+pub type Pump = healthy | worn | broken | spare
+
+// A pump wears and then breaks, and nothing turns it into a spare.
+pub fn new_wearing_pump(settings: Settings = Settings {}) -> Tracker<Pump> {
+  Tracker<Pump>.new(
+    [(:healthy, 1.0), (:worn, 0.0), (:broken, 0.0), (:spare, 0.0)],
+    [
+      Change { from: :healthy, to: :worn, chance: 0.25 },
+      Change { from: :worn, to: :broken, chance: 0.5 },
+      Change { from: :spare, to: :healthy, chance: 0.5 },
+    ],
+    settings,
+  )
+}
+
+pub fn see(edit tracker: Tracker<Int>, tick: Int, likelihoods: [Int; 2]) -> Outcome {
+  tracker.observe(tick, state => F64(likelihoods[state]))
+}
+
+pub fn chance(estimate: Estimate<Int>?, state: Int) -> Text? {
+  (try estimate).probabilities[state].to_fixed(6)
+}
+
+pub fn times(tracker: Tracker<Int>) -> List<Text> {
+  tracker.expected_ticks().map((_, ticks) => ticks.to_fixed(6))
+}
+
+// Returns the ticks of the steps that can be revised, latest first.
+pub fn steps(tracker: Tracker<Int>) -> List<Int> {
+  var ticks = List<Int>()
+  while tracker.revised(ticks.size) is some(estimate) { ticks.push(estimate.tick) }
+  ticks
 }

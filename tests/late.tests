@@ -1,8 +1,9 @@
 // Worked examples of observations that arrive late.
 
 import beliefs { Settings, Tracker }
-import ./examples { broken, chance, healthy, new_pump, new_room, occupied, see, steps, times }
-import ./helpers { agree }
+import ./helpers {
+  agree, broken, chance, healthy, new_room, new_two_state_pump, occupied, see, steps, times,
+}
 
 fn room_with_a_late_reading() -> Tracker<Int> {
   var room = new_room(Settings { allowed_lateness: 5 })
@@ -64,7 +65,7 @@ test "a late reading that's refused changes nothing" {
 }
 
 test "a late reading that a later one rules out is impossible, and changes nothing" {
-  var pump = new_pump(Settings { allowed_lateness: 10 })
+  var pump = new_two_state_pump(Settings { allowed_lateness: 10 })
   expect see(edit pump, 10, [1, 0]) == :accepted
   before = copy pump
 
@@ -74,7 +75,7 @@ test "a late reading that a later one rules out is impossible, and changes nothi
 }
 
 test "a late reading can rule out the state that was named" {
-  var pump = new_pump(Settings { allowed_lateness: 10 })
+  var pump = new_two_state_pump(Settings { allowed_lateness: 10 })
   expect see(edit pump, 10, [100, 1]) == :accepted
   expect chance(pump.current(), healthy) == "0.981663" and pump.current().state == healthy
 

@@ -1,8 +1,10 @@
 // Worked examples of the sway limit.
 
 import beliefs { Settings, SwayLimit, Tracker }
-import ./examples { broken, chance, healthy, new_pump, new_room, occupied, see, steps, times }
-import ./helpers { agree, new_tracker, shares }
+import ./helpers {
+  agree, broken, chance, healthy, new_room, new_tracker, new_two_state_pump, occupied, room_chances,
+  see, shares, steps, times,
+}
 
 fn accept(edit tracker: Tracker<Int>, tick: Int, likelihoods: [F64]) {
   expect tracker.observe(tick, state => likelihoods[state]) == :accepted
@@ -85,7 +87,7 @@ test "a limit is finite, and at least 1" {
 }
 
 test "starting weights aren't limited" {
-  var room = new_tracker([1e6, 1.0], [[0.9, 0.1], [0.2, 0.8]], Settings { sway_limit: 10.0 })
+  var room = new_tracker([1e6, 1.0], room_chances, Settings { sway_limit: 10.0 })
   expect chance(room.current(), occupied) == "0.000001"
 
   accept(edit room, 0, [1.0, 1000.0])
@@ -106,7 +108,8 @@ test "a likelihood of 0 still rules its state out, but the least one above 0 is 
 }
 
 test "a limit doesn't make an impossible reading possible" {
-  var pump = new_pump(Settings { sway_limit: SwayLimit(each(1.0, 10.0)), allowed_lateness: 10 })
+  var pump =
+    new_two_state_pump(Settings { sway_limit: SwayLimit(each(1.0, 10.0)), allowed_lateness: 10 })
   expect see(edit pump, 0, [0, 1]) == :impossible
   expect see(edit pump, 10, [1, 0]) == :accepted
   expect pump.current().state == healthy and pump.current().probabilities[broken] == 0.0
