@@ -1,4 +1,4 @@
-import ./tests/helpers { Pump, new_wearing_pump }
+import ./tests/helpers { Pump, are_absolutely_near, new_wearing_pump }
 
 test "beliefs spread by one change in each tick" {
   var pump = new_wearing_pump(Settings { start_tick: 100 })
@@ -44,23 +44,18 @@ fn rattle(state: Pump) -> F64 {
   if state == :worn { 0.9 } else { 0.1 }
 }
 
-fn are_near<State: Key>(actual: Map<State, F64>, expected: [F64]) -> Bool {
-  actual.size == expected.size
-    and every at, number in expected { actual.value_at(at).is_near(number, 1e-12) }
-}
-
 test "an observation weighs each state by its likelihood, on any scale" {
   scale = each(1.0, 1e-300, 1e308)
   var pump = new_wearing_pump()
   expect pump.observe(1, state => rattle(state) * scale) == :accepted
   expect pump.current().tick == 1
-  expect are_near(pump.current().probabilities, [0.25, 0.75, 0.0, 0.0])
+  expect are_absolutely_near(pump.current().probabilities, [0.25, 0.75, 0.0, 0.0])
 }
 
 test "two observations at one tick both count" {
   var pump = new_wearing_pump()
   for _ in 0..2 { expect pump.observe(1, rattle) == :accepted }
-  expect are_near(pump.current().probabilities, [1.0 / 28.0, 27.0 / 28.0, 0.0, 0.0])
+  expect are_absolutely_near(pump.current().probabilities, [1.0 / 28.0, 27.0 / 28.0, 0.0, 0.0])
 }
 
 test "an impossible observation is reported, and is the same as silence" {
@@ -88,7 +83,7 @@ test "a state comes back from far below the smallest F64" {
     _ = coin.observe(tick, state => if state == "fair" { 0.1 } else { 0.9 })
   }
 
-  expect are_near(coin.current().probabilities, [0.5, 0.5])
+  expect are_absolutely_near(coin.current().probabilities, [0.5, 0.5])
 }
 
 test "a pump may still be found healthy after the longest silence" {
@@ -280,7 +275,7 @@ test "a state that's nearly always left may still be seen to stay" {
   )
 
   fuse.advance_to(1)
-  expect are_near(fuse.current().probabilities, [0.0005, 0.9995])
+  expect are_absolutely_near(fuse.current().probabilities, [0.0005, 0.9995])
   expect fuse.observe(1, state => if state == "whole" { 1.0 } else { 0.0 }) == :accepted
 }
 

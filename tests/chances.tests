@@ -1,6 +1,7 @@
 // Chances that nearly add up to 1, as they do once they've been held in 32 bits.
 
 import beliefs { Change, Tracker }
+import ./helpers { rounded }
 
 type Machine = starting | running | stalled
 
@@ -17,24 +18,22 @@ fn after_a_tick(chances: [(Machine, F64)]) -> Tracker<Machine> {
 
 fn staying(machine: Tracker<Machine>) -> F64 { machine.current().probabilities[:starting] }
 
-fn rounded(machine: Tracker<Machine>) -> List<Text> {
-  machine.current().probabilities.map((_, probability) => probability.to_fixed(6))
-}
-
 test "32-bit chances that fall just short of 1 leave no chance of staying" {
   var machine = after_a_tick([(:running, 0.8999999761581421), (:stalled, 0.10000000149011612)])
-  expect staying(machine) == 0.0 and rounded(machine)[1..] == ["0.900000", "0.100000"]
+  expect staying(machine) == 0.0
+  expect rounded(machine.current().probabilities)[1..] == ["0.900000", "0.100000"]
   expect machine.observe(100, state => if state == :starting { 1.0 } else { 0.0 }) == :impossible
 }
 
 test "32-bit chances that add up to just over 1 are accepted, but a mistake isn't" {
   machine = after_a_tick([(:running, 0.6000000238418579), (:stalled, 0.4000000059604645)])
-  expect staying(machine) == 0.0 and rounded(machine)[1..] == ["0.600000", "0.400000"]
+  expect staying(machine) == 0.0
+  expect rounded(machine.current().probabilities)[1..] == ["0.600000", "0.400000"]
   expect after_a_tick([(:running, 0.6), (:stalled, 0.40001)]) fails :bad_total("starting", _)
 }
 
 test "a chance of staying that's below 1e-6 counts only if it's declared" {
-  expect rounded(after_a_tick([(:running, 0.99999)]))[0] == "0.000010"
+  expect rounded(after_a_tick([(:running, 0.99999)]).current().probabilities)[0] == "0.000010"
   expect staying(after_a_tick([(:running, 0.9999999)])) == 0.0
   expect staying(after_a_tick([(:running, 0.9999999), (:starting, 1e-7)])).is_near(1e-7, 1e-20)
 }

@@ -3,25 +3,25 @@
 
 import beliefs { Outcome, Settings, Tracker }
 import ./helpers {
-  Levels, StateCount, chance, most_states, new_room, new_tracker, occupied, see, shares_or_sure,
-  times,
+  Levels, StateCount, most_states, new_room, new_tracker, occupied, rounded, rounded_probability,
+  scrambled, see, shares_or_sure,
 }
 
 test "a forecast leaves no trace" {
   var room = new_room(Settings { allowed_lateness: 5 })
-  expect see(edit room, 4, [1, 10]) == :accepted
+  expect see(edit room, 4, [1.0, 10.0]) == :accepted
   for (tick, expected) in [(4, "0.856278"), (6, "0.589576"), (1_000_000_000_000, "0.333333")] {
     forecast = room.forecast(tick)
     expect forecast.tick == tick and forecast.state is none
-    expect chance(forecast, occupied) == expected
+    expect rounded_probability(forecast, occupied) == expected
   }
 
   expect room.forecast(3) fails :too_early(4)
-  expect room.current().tick == 4 and times(room) == ["1.355917", "2.644083"]
+  expect room.current().tick == 4 and rounded(room.expected_ticks()) == ["1.355917", "2.644083"]
 
-  expect see(edit room, 5, [1, 10]) == :accepted
-  expect see(edit room, 3, [10, 1]) == :accepted
-  expect room.current().tick == 5 and chance(room.current(), occupied) == "0.920491"
+  expect see(edit room, 5, [1.0, 10.0]) == :accepted
+  expect see(edit room, 3, [10.0, 1.0]) == :accepted
+  expect room.current().tick == 5 and rounded_probability(room.current(), occupied) == "0.920491"
 }
 
 test "a forecast can't be for a silent tick that has passed" {
@@ -34,10 +34,9 @@ test "a forecast can't be for a silent tick that has passed" {
 
 type Bits = Int where 0 <= it <= 60
 
-// A gap is scrambled, so that a small generated number still sets bits all through it.
 data Gap { bits: Bits, seed: u64 }
 
-fn Gap.ticks(self) -> Int { Int((@seed *% 0x9e37_79b9_7f4a_7c15) % u64(1 << @bits)) }
+fn Gap.ticks(self) -> Int { Int(scrambled(@seed) % u64(1 << @bits)) }
 
 type Event = wait(Gap) | see(Gap, Levels) | see_late(Gap, Levels)
 
@@ -122,7 +121,7 @@ test "forecasts are quick whichever setting keeps the steps, and however far ahe
   (hindsight, allowed_lateness) = each((50_000, 0), (0, Int.max_value()))
   var room = new_room(Settings { hindsight, allowed_lateness, counts_time: each(true, false) })
   for tick in 1..=50_000 {
-    expect see(edit room, tick, [1, 3]) == :accepted
+    expect see(edit room, tick, [1.0, 3.0]) == :accepted
     later = tick + (1 << (tick % 63))
     expect room.forecast(later).tick == later
   }

@@ -27,11 +27,9 @@ pub fn shares_or_sure(levels: Levels, size: Size, sure: Int) -> Numbers {
   if numbers.sum() == 0.0 { sure_of(sure, size) } else { shares(numbers) }
 }
 
-// The tolerance is relative, so a zero has to be matched exactly.
-pub fn agree(actual: Map<Int, F64>, expected: [F64]) -> Bool {
-  actual.size == expected.size
-    and every state, number in expected { actual[state].is_near(number, number * 1e-12) }
-}
+// Spreads a small generated number over all 64 bits, so that a gap made from it has bits set all
+// through it. The factor is 2^64 divided by the golden ratio.
+pub fn scrambled(seed: u64) -> u64 { seed *% 0x9e37_79b9_7f4a_7c15 }
 
 // Leaves the tracker to work out each chance of staying.
 pub fn new_tracker(start: [F64], chances: [Numbers], settings: Settings) -> Tracker<Int> {
@@ -77,16 +75,9 @@ pub fn new_wearing_pump(settings: Settings = Settings {}) -> Tracker<Pump> {
   )
 }
 
-pub fn see(edit tracker: Tracker<Int>, tick: Int, likelihoods: [Int; 2]) -> Outcome {
-  tracker.observe(tick, state => F64(likelihoods[state]))
-}
-
-pub fn chance(estimate: Estimate<Int>?, state: Int) -> Text? {
-  (try estimate).probabilities[state].to_fixed(6)
-}
-
-pub fn times(tracker: Tracker<Int>) -> List<Text> {
-  tracker.expected_ticks().map((_, ticks) => ticks.to_fixed(6))
+// Takes the likelihoods in the order of the states.
+pub fn see(edit tracker: Tracker<Int>, tick: Int, likelihoods: [F64]) -> Outcome {
+  tracker.observe(tick, state => likelihoods[state])
 }
 
 // Returns the ticks of the steps that can be revised, latest first.
@@ -94,4 +85,25 @@ pub fn steps(tracker: Tracker<Int>) -> List<Int> {
   var ticks = List<Int>()
   while tracker.revised(ticks.size) is some(estimate) { ticks.push(estimate.tick) }
   ticks
+}
+
+// Returns each state's number to six places.
+pub fn rounded<State: Key>(numbers: Map<State, F64>) -> List<Text> {
+  numbers.map((_, number) => number.to_fixed(6))
+}
+
+pub fn rounded_probability(estimate: Estimate<Int>?, state: Int) -> Text? {
+  (try estimate).probabilities[state].to_fixed(6)
+}
+
+// Compares 12 digits, however small a number is, so a zero has to be matched exactly.
+pub fn are_relatively_near(actual: Map<Int, F64>, expected: [F64]) -> Bool {
+  actual.size == expected.size
+    and every state, number in expected { actual[state].is_near(number, number * 1e-12) }
+}
+
+// Compares 12 decimal places, so any tiny number matches a zero.
+pub fn are_absolutely_near<State: Key>(actual: Map<State, F64>, expected: [F64]) -> Bool {
+  actual.size == expected.size
+    and every at, number in expected { actual.value_at(at).is_near(number, 1e-12) }
 }

@@ -3,8 +3,8 @@
 
 import beliefs { Settings, Tracker }
 import ./helpers {
-  Levels, Numbers, StateCount, agree, most_states, new_tracker, numbers_of, shares, shares_or_sure,
-  sure_of,
+  Levels, Numbers, StateCount, are_relatively_near, most_states, new_tracker, numbers_of, scrambled,
+  shares, shares_or_sure, sure_of,
 }
 
 fn stepped(weights: [F64], chances: [Numbers]) -> Numbers {
@@ -79,14 +79,13 @@ fn Slow.extended(self, histories: [History], gap: Int) -> List<History> {
 
 fn History.last(self) -> Int { @states[@states.size - 1] }
 
-// A gap is some quarters of the mean time between stirs, and a part of one more. The part is
-// scrambled, so that a small generated number still sets bits all through the gap.
+// A gap is some quarters of the mean time between stirs, and a part of one more.
 type Quarters = Int where 0 <= it < 16
 data Sighting { quarters: Quarters, part: u64, levels: Levels }
 
 fn Sighting.gap(self, slowness: Int) -> i128 {
   quarter = i128(1 << (slowness - 2))
-  quarter * @quarters + i128(@part *% 0x9e37_79b9_7f4a_7c15) % quarter
+  quarter * @quarters + i128(scrambled(@part)) % quarter
 }
 
 test "a slow model agrees with the sum over its histories, after gaps of any length" (
@@ -145,11 +144,11 @@ fn expect_agreement(tracker: Tracker<Int>, histories: [History], ticks: [Int]) {
     for at, state in history.states { probabilities[at][state] += history.weight / total }
   }
 
-  expect agree(tracker.current().probabilities, probabilities[ticks.size - 1])
-  expect agree(tracker.expected_ticks(), time)
+  expect are_relatively_near(tracker.current().probabilities, probabilities[ticks.size - 1])
+  expect are_relatively_near(tracker.expected_ticks(), time)
   for at, tick in ticks {
     expect tracker.revised_at(tick) is some(estimate)
-      and agree(estimate.probabilities, probabilities[at])
+      and are_relatively_near(estimate.probabilities, probabilities[at])
   }
 }
 
@@ -192,7 +191,7 @@ test "a quick model settles, and then repeats for the rest of a long gap" (
     walk(edit weights, edit time, chances, gap % period)
 
     tracker.advance_to(gap)
-    expect agree(tracker.expected_ticks(), time)
+    expect are_relatively_near(tracker.expected_ticks(), time)
 
     // A state that's dying out was only followed until it had become tiny.
     for state, probability in tracker.current().probabilities {

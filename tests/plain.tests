@@ -3,8 +3,8 @@
 
 import beliefs { Settings, SwayLimit, Tick, Tracker }
 import ./helpers {
-  Level, Levels, Numbers, StateCount, agree, most_states, new_tracker, numbers_of, shares,
-  shares_or_sure,
+  Level, Levels, Numbers, StateCount, are_relatively_near, most_states, new_tracker, numbers_of,
+  shares, shares_or_sure,
 }
 
 // No chance here is between 0 and 1/16, so in this many ticks the plain floats can't underflow.
@@ -79,7 +79,7 @@ fn expect_agreement(tracker: Tracker<Int>, plain: Plain, steps: [Int], settings:
   exact = plain.joint().map(joint => shares(joint))
   now = exact.size - 1
   expect tracker.current().tick == start_tick + now
-  expect agree(tracker.current().probabilities, exact[now])
+  expect are_relatively_near(tracker.current().probabilities, exact[now])
 
   kept = steps.first_items(hindsight + 1)
   for back in 0..=kept.size {
@@ -92,13 +92,16 @@ fn expect_agreement(tracker: Tracker<Int>, plain: Plain, steps: [Int], settings:
   for tick, probabilities in exact {
     revised = tracker.revised_at(start_tick + tick)
     expect (revised is none) == (tick < kept[kept.size - 1])
-    if revised is some(estimate) { expect agree(estimate.probabilities, probabilities) }
+    if revised is some(estimate) {
+      expect are_relatively_near(estimate.probabilities, probabilities)
+    }
+
     for state, probability in probabilities {
       if tick < now { time[state] += probability }
     }
   }
 
-  expect agree(tracker.expected_ticks(), time)
+  expect are_relatively_near(tracker.expected_ticks(), time)
 }
 
 test "every answer agrees with the textbook algorithm" (
