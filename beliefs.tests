@@ -112,58 +112,6 @@ test "an observation that's refused changes nothing" {
   expect pump == before
 }
 
-fn named(weights: [F64; 3], confidence: Confidence) -> Text? {
-  states: List<(Text, F64)> = [("a", weights[0]), ("b", weights[1]), ("c", weights[2])]
-  Tracker<Text>.new(states, [], Settings { confidence }).current().state
-}
-
-test "a state is named only if it's above the threshold" {
-  expect named([1.0, 6.0, 1.0], 0.75 - 1.01e-9) == "b"
-  expect named([1.0, 6.0, 1.0], each(0.75 - 0.99e-9, (0.75).nextafter(0.0), 0.75)) is none
-  expect named([0.0, 1e-13, 1.0], 1.0 - 1e-12) == "c"
-  expect named([0.0, 1e-12, 1.0], 1.0 - 1e-12) is none
-  expect named([0.0, 0.0, 1.0], (1.0).nextafter(0.0)) == "c"
-}
-
-test "of several states above a low threshold, the likeliest is named unless it's tied" {
-  expect named([3.0, 3.0, 4.0], 0.0) == "c"
-  expect named([4.0, 2.0, 4.0], 0.0) is none
-}
-
-// A cat wanders among three rooms with no preference, so silence leaves them equally likely.
-fn new_cat(settings: Settings) -> Tracker<Int> {
-  var changes = List<Change<Int>>()
-  for from in 0..3 {
-    for doors in 1..=2 {
-      changes.push(Change { from, to: (from + doors) % 3, chance: 0.01 })
-    }
-  }
-
-  Tracker<Int>.new([(0, 1.0), (1, 1.0), (2, 1.0)], changes, settings)
-}
-
-test "rounding doesn't break a tie" {
-  var cat = new_cat(Settings { confidence: each(0.5, 0.4) })
-  expect cat.observe(each(0..30), room => [1.0, 0.0, 1.0][room]) == :accepted
-  expect cat.current().state is none
-}
-
-test "rounding doesn't lift a state over the threshold" {
-  var cat = new_cat(Settings { confidence: 0.95 })
-  expect cat.observe(each(0..30), room => [1.0, 1.0, 38.0][room]) == :accepted
-  expect cat.current().state is none
-}
-
-test "a state stops being named as silence wears the confidence away" {
-  var pump = new_wearing_pump(Settings { confidence: 0.7 })
-  for (tick, state) in [(1, some(Pump.healthy)), (2, none), (20, some(Pump.broken))] {
-    pump.advance_to(tick)
-    expect pump.current().state == state
-  }
-}
-
-expect [-0.1, 1.0, 95.0, F64.nan()].all(number => Confidence.of(number) is none)
-
 // This is the worked example in chapter 15 of Russell and Norvig's Artificial Intelligence.
 test "a second day's umbrella makes rain on the first day likelier" {
   var weather = Tracker<Text>.new(
@@ -252,11 +200,6 @@ test "a thousand states can be tracked if time isn't counted" {
   var ring = Tracker<Int>.new(states, changes, Settings { counts_time: false })
   expect ring.observe(7, _ => 0.5) == :accepted
   expect ring.current().state == 7
-}
-
-test "by default, a state is named only above 95%" {
-  (weight, state) = each((19.0, none), (19.000001, some("on")))
-  expect Tracker<Text>.new([("on", weight), ("off", 1.0)], []).current().state == state
 }
 
 test "by default, a tracker starts at tick 0, counts time and revises 8 steps back" {

@@ -2,18 +2,7 @@
 // values are checked in logarithms, and over more, only their totals.
 
 import beliefs { Change, Estimate, Settings, SwayLimit, Tracker }
-import ./helpers { Level }
-
-table Number | value: F64 {
-  nothing    | 0.0
-  least      | 5e-324
-  tiny       | 1e-200
-  small      | 1e-17
-  ordinary   | 0.3
-  half       | 0.5
-  large      | 1e200
-  most       | 1.7976931348623157e308
-}
+import ./helpers { EarlyTick, Number, changes_of }
 
 table Limit | value: SwayLimit {
   least     | 1.0
@@ -24,18 +13,6 @@ table Limit | value: SwayLimit {
 
 type Doublings = Int where 0 <= it <= 62
 type Sightings = List<(Doublings, [Number; 3])> where it.size <= 6
-
-fn changes_of(leaving: [[Number; 2]; 3]) -> List<Change<Int>> {
-  var changes = List<Change<Int>>()
-  for from, chances in leaving {
-    for offset, chance in chances {
-      // A state has two changes, so neither may be more than a half.
-      changes.push(Change { from, to: (from + offset + 1) % 3, chance: min(chance.value, 0.5) })
-    }
-  }
-
-  changes
-}
 
 fn adds_up(numbers: Map<Int, F64>, total: F64) -> Bool {
   numbers.all((_, number) => number >= 0.0) and numbers.values().sum().is_near(total, total * 1e-12)
@@ -166,8 +143,6 @@ test "over a few ticks, every value agrees with the sum over the histories" (
   }
 }
 
-type EarlyTick = Int where 0 <= it <= 4
-
 test "observations in any order agree with the sum over the histories" (
   start: [Number; 2],
   leaving: [[Number; 2]; 3],
@@ -196,28 +171,6 @@ test "observations in any order agree with the sum over the histories" (
     for tick in 0..=4 {
       estimate = tracker.revised_at(tick) else panic("five steps are within the hindsight")
       expect_means(estimate.probabilities, histories, tick, tick + 1)
-    }
-  }
-}
-
-test "a sway limit that every observation is within doesn't even change the rounding" (
-  leaving: [[Number; 2]; 3],
-  sightings: [(EarlyTick, Number, [Level; 3]); 5],
-) {
-  states = [(0, 1.0), (1, 0.3), (2, 0.0)]
-  settings = Settings { allowed_lateness: 4 }
-  var unlimited = Tracker<Int>.new(states, changes_of(leaving), settings)
-  var limited =
-    Tracker<Int>.new(states, changes_of(leaving), Settings { ..settings, sway_limit: 4.0 })
-  for (seen_at, scale, levels) in sightings {
-    // The widest ratio is exactly the limit.
-    likelihoods = levels.map(level => [0.0, 1.0, 2.7, 4.0][level] * min(scale.value, 1e307))
-    expect limited.observe(seen_at, state => likelihoods[state])
-      == unlimited.observe(seen_at, state => likelihoods[state])
-    expect limited.current() == unlimited.current()
-    expect limited.expected_ticks() == unlimited.expected_ticks()
-    for tick in 0..=4 {
-      expect limited.revised_at(tick) == unlimited.revised_at(tick)
     }
   }
 }

@@ -44,6 +44,33 @@ pub fn new_tracker(start: [F64], chances: [Numbers], settings: Settings) -> Trac
   Tracker<Int>.new(states, changes, settings)
 }
 
+// Numbers from all over an F64's range.
+pub table Number | value: F64 {
+  nothing        | 0.0
+  least          | 5e-324
+  tiny           | 1e-200
+  small          | 1e-17
+  ordinary       | 0.3
+  half           | 0.5
+  large          | 1e200
+  most           | 1.7976931348623157e308
+}
+
+pub type EarlyTick = Int where 0 <= it <= 4
+
+// Takes each of three states' chances of changing to the other two.
+pub fn changes_of(leaving: [[Number; 2]; 3]) -> List<Change<Int>> {
+  var changes = List<Change<Int>>()
+  for from, chances in leaving {
+    for offset, chance in chances {
+      // A state has two changes, so neither may be more than a half.
+      changes.push(Change { from, to: (from + offset + 1) % 3, chance: min(chance.value, 0.5) })
+    }
+  }
+
+  changes
+}
+
 // A room is empty, which is state 0, or occupied.
 pub const occupied = 1
 pub const room_chances: List<Numbers> = [[0.9, 0.1], [0.2, 0.8]]

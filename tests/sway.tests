@@ -1,9 +1,9 @@
-// Worked examples of the sway limit.
+// What the sway limit changes, and what it leaves alone.
 
 import beliefs { Settings, SwayLimit, Tracker }
 import ./helpers {
-  are_relatively_near, broken, healthy, new_room, new_tracker, new_two_state_pump, occupied,
-  room_chances, rounded, rounded_probability, see, shares, steps,
+  EarlyTick, Level, Number, are_relatively_near, broken, changes_of, healthy, new_room, new_tracker,
+  new_two_state_pump, occupied, room_chances, rounded, rounded_probability, see, shares, steps,
 }
 
 // Three states that start out equally likely, and never change.
@@ -34,6 +34,28 @@ test "a tame reading counts as given" {
   expect see(edit unlimited, 4, [1.0, 3.0]) == :accepted
   expect rounded_probability(room.current(), occupied) == "0.641238"
   expect room.current() == unlimited.current()
+}
+
+test "a sway limit that every observation is within doesn't even change the rounding" (
+  leaving: [[Number; 2]; 3],
+  sightings: [(EarlyTick, Number, [Level; 3]); 5],
+) {
+  states = [(0, 1.0), (1, 0.3), (2, 0.0)]
+  settings = Settings { allowed_lateness: 4 }
+  var unlimited = Tracker<Int>.new(states, changes_of(leaving), settings)
+  var limited =
+    Tracker<Int>.new(states, changes_of(leaving), Settings { ..settings, sway_limit: 4.0 })
+  for (seen_at, scale, levels) in sightings {
+    // The widest ratio is exactly the limit.
+    likelihoods = levels.map(level => [0.0, 1.0, 2.7, 4.0][level] * min(scale.value, 1e307))
+    expect limited.observe(seen_at, state => likelihoods[state])
+      == unlimited.observe(seen_at, state => likelihoods[state])
+    expect limited.current() == unlimited.current()
+    expect limited.expected_ticks() == unlimited.expected_ticks()
+    for tick in 0..=4 {
+      expect limited.revised_at(tick) == unlimited.revised_at(tick)
+    }
+  }
 }
 
 test "only the likelihoods that are beyond the limit are raised" {
