@@ -211,17 +211,6 @@ test "by default, a tracker starts at tick 0, counts time and revises 8 steps ba
   expect lamp.expected_ticks()["on"] == 100.0
 }
 
-test "a state that's nearly always left may still be seen to stay" {
-  var fuse = Tracker<Text>.new(
-    [("whole", 1.0), ("blown", 0.0)],
-    [Change { from: "whole", to: "blown", chance: 0.9995 }],
-  )
-
-  fuse.advance_to(1)
-  expect are_absolutely_near(fuse.current().probabilities, [0.0005, 0.9995])
-  expect fuse.observe(1, state => if state == "whole" { 1.0 } else { 0.0 }) == :accepted
-}
-
 test "all the time from the starting tick counts, even if the ticks are clock times" {
   first = 1_799_362_800
   (settings, state, probability) = each(

@@ -1,7 +1,51 @@
-// Chances that nearly add up to 1, as they do once they've been held in 32 bits.
+// A state's chance of staying, even when its chances nearly add up to 1, as they do once they've
+// been held in 32 bits. The first few tests read the model itself, since an estimate would add up
+// to 1 even if the model's chances didn't.
 
-import beliefs { Change, Tracker }
-import ./helpers { rounded }
+import ../beliefs { Change, Tracker }
+import ../src/model { floats, from_red }  // These are in src/model.tests.
+import ./helpers { are_absolutely_near, rounded }
+
+test "what the changes leave over is the chance of staying" {
+  model = from_red([(:green, 0.25), (:off, 0.125)])
+  expect floats(model.chances[0]) == [0.625, 0.0, 0.25, 0.125]
+  expect floats(model.chances[1]) == [0.0, 1.0, 0.0, 0.0]
+}
+
+test "rounding leaves no chance of staying in a state that's always left" {
+  expect 0.7 + 0.2 + 0.1 < 1.0 and 0.34 + 0.56 + 0.1 > 1.0
+  expect from_red([(:amber, 0.7), (:green, 0.2), (:off, 0.1)]).chances[0][0] == :zero
+  expect from_red([(:amber, 0.34), (:green, 0.56), (:off, 0.1)]).chances[0][0] == :zero
+}
+
+test "chances within 1e-6 of 1 are scaled to add up to 1" {
+  nearly_half = 0.5 + each(-1.0, 1.0) * each(0.99e-12, 1.01e-12, 1e-9, 0.99e-6)
+  row = floats(from_red([(:green, 0.5), (:off, nearly_half)]).chances[0])
+  expect row[0] == 0.0 and row.sum().is_near(1.0, 1e-15)
+  expect floats(from_red([(:red, 0.5), (:off, nearly_half)]).chances[0]).sum().is_near(1.0, 1e-15)
+}
+
+test "chances that are any further from 1 leave a chance of staying, or are refused" {
+  off_by = each(1.01e-6, 1e-5, 0.0005)
+  expect floats(from_red([(:green, 1.0 - off_by)]).chances[0])[0].is_near(off_by, 1e-16)
+  expect from_red([(:green, 0.5), (:off, 0.5 + off_by)]) fails :bad_total("red", _)
+  expect from_red([(:red, 0.5), (:off, 0.5 - off_by)]) fails :bad_total("red", _)
+}
+
+test "the chance of staying can be declared, however small it is" {
+  expect floats(from_red([(:red, 1e-30), (:green, 1.0)]).chances[0]) == [1e-30, 0.0, 1.0, 0.0]
+}
+
+test "a state that's nearly always left may still be seen to stay" {
+  var fuse = Tracker<Text>.new(
+    [("whole", 1.0), ("blown", 0.0)],
+    [Change { from: "whole", to: "blown", chance: 0.9995 }],
+  )
+
+  fuse.advance_to(1)
+  expect are_absolutely_near(fuse.current().probabilities, [0.0005, 0.9995])
+  expect fuse.observe(1, state => if state == "whole" { 1.0 } else { 0.0 }) == :accepted
+}
 
 type Machine = starting | running | stalled
 
