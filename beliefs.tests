@@ -1,4 +1,7 @@
-import ./tests/helpers { Pump, are_absolutely_near, new_wearing_pump }
+import ./tests/helpers {
+  Pump, are_absolutely_near, new_room, new_wearing_pump, occupied, rounded, rounded_probability,
+  see,
+}
 
 test "beliefs spread by one change in each tick" {
   var pump = new_wearing_pump(Settings { start_tick: 100 })
@@ -112,6 +115,20 @@ test "an observation that's refused changes nothing" {
   expect pump == before
 }
 
+test "a refusal says what was wrong" {
+  var room = new_room(Settings {})
+  expect see(edit room, 4, [1.0, 10.0]) == :accepted
+
+  (tick, likelihoods, expected) = each(
+    (3, [1.0, 10.0], "the tick is too early, since it can't be before 4"),
+    (5, [1.0, -1.0], "the likelihood for the state at index 1 is negative or not finite"),
+    (5, [F64.nan(), -1.0], "the likelihood for the state at index 0 is negative or not finite"),
+  )
+
+  said = ("{see(edit room, tick, likelihoods)}") catch refusal { "{refusal}" }
+  expect said == expected
+}
+
 // This is the worked example in chapter 15 of Russell and Norvig's Artificial Intelligence.
 test "a second day's umbrella makes rain on the first day likelier" {
   var weather = Tracker<Text>.new(
@@ -209,6 +226,31 @@ test "by default, a tracker starts at tick 0, counts time and revises 8 steps ba
   for tick in 1..=100 { expect lamp.observe(tick, _ => 1.0) == :accepted }
   expect lamp.revised(8)?.tick == 92 and lamp.revised(9) is none
   expect lamp.expected_ticks()["on"] == 100.0
+}
+
+test "the settings work together" {
+  var room = new_room(Settings {
+    start_tick: 100,
+    confidence: 0.9,
+    hindsight: 1,
+    allowed_lateness: 5,
+    sway_limit: 10.0,
+  })
+
+  for tick in [104, 106] { expect see(edit room, tick, [1.0, 1000.0]) == :accepted }
+  expect see(edit room, 106, [1.0, 5.0]) == :accepted
+  for (tick, expected, state) in [(106, "0.986269", some(occupied)), (107, "0.790388", none)] {
+    forecast = room.forecast(tick)
+    expect rounded_probability(forecast, occupied) == expected and forecast.state == state
+  }
+
+  expect see(edit room, 102, [1000.0, 1.0]) == :accepted
+  expect rounded_probability(room.current(), occupied) == "0.981981"
+  expect rounded_probability(room.revised(1), occupied) == "0.900707"
+  expect room.current().state == occupied and room.revised(1)?.state == occupied
+  expect room.revised(1)?.tick == 104 and room.revised(2) is none
+  expect rounded_probability(room.forecast(107), occupied) == "0.787387"
+  expect rounded(room.expected_ticks()) == ["2.780994", "3.219006"]
 }
 
 test "all the time from the starting tick counts, even if the ticks are clock times" {

@@ -37,4 +37,19 @@ test "bad chances are refused" {
   expect from_red([(:red, 0.25), (:green, 0.5)]) fails :bad_total("red", _)
 }
 
+// Takes the starting weights of the states 0 and 1, and the chances of changing from 0.
+fn failure_text(weights: [F64; 2], chances: [(Int, F64)]) -> Text? {
+  changes = chances.map(((to, chance)) => Change<Int> { from: 0, to, chance })
+  _ = Model<Int>.new([(0, weights[0]), (1, weights[1])], changes) catch e { return "{e}" }
+  none
+}
+
+test failure_text {
+  [0.0, 0.0], []                   => "no state has a starting weight above 0"
+  [1.0, -1.0], []                  => "the starting weight of 1 is negative or isn't finite"
+  [1.0, 1.0], [(1, 0.1), (1, 0.1)] => "the change from 0 to 1 is declared twice"
+  [1.0, 1.0], [(1, 1.5)]           => "the chance of changing from 0 to 1 isn't between 0 and 1"
+  [1.0, 1.0], [(7, 0.1)]           => "a change names 7, which isn't a declared state"
+}
+
 expect "{ModelError.bad_total("red", 1.25)}" == "the chances from red add up to 1.25, and not to 1"

@@ -3,8 +3,8 @@
 
 import beliefs { Outcome, Settings, Tracker }
 import ./helpers {
-  Levels, StateCount, most_states, new_room, new_tracker, occupied, rounded, rounded_probability,
-  scrambled, see, shares_or_sure,
+  Levels, Numbers, StateCount, most_states, new_room, new_tracker, occupied, rounded,
+  rounded_probability, scrambled, see, shares_or_sure,
 }
 
 test "a forecast leaves no trace" {
@@ -30,6 +30,26 @@ test "a forecast can't be for a silent tick that has passed" {
   before = copy room
   expect room.forecast(each(9, -1, Int.min_value())) fails :too_early(10)
   expect room == before
+}
+
+test "an impossible observation moves the tick that forecasts start from" {
+  var room = new_room(Settings {})
+  expect see(edit room, 4, [1.0, 10.0]) == :accepted
+  expect see(edit room, 9, [0.0, 0.0]) == :impossible
+  expect room.forecast(8) fails :too_early(9)
+
+  expect see(edit room, 6, [1.0, 10.0]) == :accepted
+  expect room.current().tick == 9 and rounded_probability(room.current(), occupied) == "0.539677"
+  expect rounded_probability(room.forecast(10), occupied) == "0.477774"
+}
+
+test "a forecast may be for the last tick of all" {
+  chances: List<Numbers> = [[0.0, 1.0, 0.0], [0.0, 0.0, 1.0], [1.0, 0.0, 0.0]]
+  var cycle = new_tracker([1.0, 0.0, 0.0], chances, Settings { counts_time: false })
+  last = cycle.forecast(Int.max_value())
+  expect last.probabilities.values() == [0.0, 1.0, 0.0] and last.state == 1
+  expect cycle.forecast(1_000_000_000_001).probabilities.values() == [0.0, 0.0, 1.0]
+  expect cycle.current().tick == 0 and cycle.current().state == 0
 }
 
 type Bits = Int where 0 <= it <= 60

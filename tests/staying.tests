@@ -2,9 +2,9 @@
 // been held in 32 bits. The first few tests read the model itself, since an estimate would add up
 // to 1 even if the model's chances didn't.
 
-import ../beliefs { Change, Tracker }
+import ../beliefs { Change, Settings, Tracker }
 import ../src/model { floats, from_red }  // These are in src/model.tests.
-import ./helpers { are_absolutely_near, rounded }
+import ./helpers { are_absolutely_near, new_tracker, rounded, rounded_probability, see }
 
 test "what the changes leave over is the chance of staying" {
   model = from_red([(:green, 0.25), (:off, 0.125)])
@@ -80,6 +80,17 @@ test "a chance of staying that's below 1e-6 counts only if it's declared" {
   expect rounded(after_a_tick([(:running, 0.99999)]).current().probabilities)[0] == "0.000010"
   expect staying(after_a_tick([(:running, 0.9999999)])) == 0.0
   expect staying(after_a_tick([(:running, 0.9999999), (:starting, 1e-7)])).is_near(1e-7, 1e-20)
+}
+
+test "a lone chance of 0.999999 is just outside the limit, and 0.9999991 is within it" {
+  var outside = new_tracker([1.0, 0.0], [[0.0, 0.999999]], Settings {})
+  expect rounded_probability(outside.forecast(1), 0) == "0.000001"
+  expect see(edit outside, 1, [1.0, 0.0]) == :accepted
+  expect outside.current().state == 0
+
+  var inside = new_tracker([1.0, 0.0], [[0.0, 0.9999991]], Settings {})
+  expect inside.forecast(1).probabilities[0] == 0.0
+  expect see(edit inside, 1, [1.0, 0.0]) == :impossible
 }
 
 // A state's chances are in proportion to these. The first is for staying. With so few, none is

@@ -64,6 +64,18 @@ test "only the likelihoods that are beyond the limit are raised" {
   expect rounded(trio.current().probabilities) == ["0.740741", "0.185185", "0.074074"]
 }
 
+test "a state that's ruled out still counts toward the largest likelihood" {
+  (settings, first, second) = each(
+    (Settings { sway_limit: 10.0 }, "0.500000", "0.500000"),
+    (Settings {}, "0.900000", "0.100000"),
+  )
+
+  var trio = new_tracker([1.0, 1.0, 0.0], [], settings)
+  expect see(edit trio, 1, [9.0, 1.0, 100.0]) == :accepted
+  probabilities = trio.current().probabilities
+  expect rounded(probabilities)[..2] == [first, second] and probabilities[2] == 0.0
+}
+
 test "each of several readings at a tick is limited by itself" {
   var room = new_room(Settings { sway_limit: 10.0 })
   for _ in 0..2 { expect see(edit room, 4, [1e-30, 1.0]) == :accepted }
