@@ -1,14 +1,8 @@
 #!/bin/sh
 # A new program that holds only README.md's example is released, and prints what its comments say.
-set -eu
+. test/setup.sh
 
-package=$PWD
-work=$(mktemp -d)
-trap 'rm -rf "$work"' EXIT
-
-stet new "$work/app" tool empty
-cd "$work/app"
-stet add "$package" sensors/beliefs
+new_importer app tool
 awk '/^```$/ { exit } inside; /^```stet$/ { inside = 1 }' "$package/README.md" >src/main.stet
 stet release
 

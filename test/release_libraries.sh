@@ -1,15 +1,22 @@
 #!/bin/sh
-# A library that keeps a tracker in a handle, and takes its states from the host, is released.
-set -eu
+# Libraries that import the package are released, for Stet and for other languages.
+. test/setup.sh
 
-package=$PWD
-work=$(mktemp -d)
-trap 'rm -rf "$work"' EXIT
+# This one makes every call.
+new_importer survey package
+every_call >calls.stet
+cat >survey.stet <<'END'
+pub module
 
-cd "$work"
-stet new watch package empty
-cd watch
-stet add "$package" sensors/beliefs
+import ./calls
+
+export fn works() -> Bool { calls.are_all_tracked() catch _ { false } }
+END
+stet release
+stet release survey.stet --lib python -o dist/python
+
+# This one keeps a tracker in a handle, and takes its states from the host.
+new_importer watch package
 cat >watch.stet <<'END'
 pub module
 

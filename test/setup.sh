@@ -1,14 +1,21 @@
-#!/bin/sh
-# An importer's release proves the generic code's guards again, for its own type of state and its
-# own closures, and the package's own proofs don't show that it will succeed. So this releases a
-# program and a library that make every call, with each kind of type that a state can have.
+# What the release scripts share. They read it in, and it has no #! line so that it isn't run too.
 set -eu
 
 package=$PWD
 work=$(mktemp -d)
 trap 'rm -rf "$work"' EXIT
 
-cat >"$work/calls.stet" <<'END'
+# new_importer NAME KIND makes an empty tool or package that has added this one, and goes into it.
+new_importer() {
+  cd "$work"
+  stet new "$1" "$2" empty
+  cd "$1"
+  stet add "$package" sensors/beliefs
+}
+
+# Prints a module that makes every call, with each kind of type that a state can have.
+every_call() {
+  cat <<'END'
 import sensors/beliefs { Change, Settings, Tracker }
 
 type Room = empty | occupied
@@ -60,41 +67,4 @@ pub fn are_all_tracked() -> Bool {
     and is_tracked(Badge { number: none }, Badge { number: 1 })
 }
 END
-
-cd "$work"
-stet new app tool empty
-cd app
-stet add "$package" sensors/beliefs
-cp "$work/calls.stet" src/
-cat >src/main.stet <<'END'
-must only panic explicitly
-must terminate
-
-import ./calls
-
-fn main() { Console.print("{calls.are_all_tracked()}") }
-END
-stet release
-test "$(out/main)" = true
-
-# A guard that's left to the prover of claims is proved for some importers, and not for others.
-stet release -v >"$work/report" 2>&1
-if grep "that claims prove can't fail" "$work/report"; then
-  echo "A guard in the generic code needs a long proof. Give it a short claim or a type instead."
-  exit 1
-fi
-
-cd "$work"
-stet new watch package empty
-cd watch
-stet add "$package" sensors/beliefs
-cp "$work/calls.stet" .
-cat >watch.stet <<'END'
-pub module
-
-import ./calls
-
-export fn works() -> Bool { calls.are_all_tracked() catch _ { false } }
-END
-stet release
-stet release watch.stet --lib python -o dist/python
+}
