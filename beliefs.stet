@@ -57,7 +57,7 @@ pub type Tracker<State: Key + Copy + Owned> {
   filter: Filter,
 } where states.size == filter.state_count
   claim @states.size == @filter.size() and are_distinct(@states)
-  claim @filter.most_earlier_steps() == @settings.hindsight
+  claim @filter.hindsight == @settings.hindsight
   claim @filter.allowed_lateness == @settings.allowed_lateness and @filter.keeps_nothing_spare()
   claim @filter.earliest
     == max(@filter.latest_tick() - @settings.allowed_lateness, @settings.start_tick)
@@ -77,14 +77,14 @@ pub fn Tracker.new<State: Key + Copy + Owned + Shown>(
       and result.states == states.map(pair => pair.0)
       and result.filter.now == settings.start_tick
       and result.filter.latest_tick() == settings.start_tick
-      and result.filter.earlier_steps() == 0
+      and result.filter.revisable_steps() == 0
       and result.filter.has_no_time()
   }
 
   claim if succeeds {
     every at, pair in states {
       result.filter.is_reachable(at, settings.start_tick) == (pair.1 > 0.0)
-        and result.filter.is_plausible(at, settings.start_tick) == (pair.1 > 0.0)
+        and result.filter.is_possible_without_hindsight(at, settings.start_tick) == (pair.1 > 0.0)
         and is_row_for(pair.0, result.filter.chances_from(at), result.states, changes)
     }
   }
@@ -111,36 +111,37 @@ pub fn Tracker.observe(edit self, tick: Int, likelihood_in: fn(State) -> F64) ->
   spec before = (old self).filter
   spec earliest =
     max(before.latest_tick() - old @settings.allowed_lateness, old @settings.start_tick)
-  spec later = before.steps_after(tick)
+  spec steps_late = before.steps_after(tick)
 
   claim fails == (tick < earliest or any state in @states { not is_weight(likelihood_in(state)) })
   claim if fails { identical(self, old self) } else { @filter.now == max(before.now, tick) }
   claim identical(self, Tracker { ..old self, filter: @filter })
     and @filter.has_same_model_as(before)
   claim if succeeds {
-    (result == :accepted)
-      == any at, state in @states { before.was_possible(at, tick) and likelihood_in(state) > 0.0 }
+    (result == :accepted) == any at, state in @states {
+      before.is_possible_with_hindsight(at, tick) and likelihood_in(state) > 0.0
+    }
   }
 
   claim if succeeds and result == :impossible { @filter.knows_same_as(before) }
   claim if succeeds and result == :accepted { @filter.keeps_steps_of(before, tick) }
   claim if succeeds and result == :accepted and not before.has_step_at(tick) {
     given = @states.map(likelihood_in).map(number => Weight.of(number))
-    is_cut_down(@filter.evidence_back(later), given, @settings.sway_limit)
+    is_cut_down(@filter.evidence_back(steps_late), given, @settings.sway_limit)
   }
 
   claim if succeeds and result == :accepted {
     @filter.latest_tick() == max(before.latest_tick(), tick) and every at, state in @states {
-      @filter.is_plausible_from(later, at, tick)
-        == (before.is_plausible_from(later, at, tick) and likelihood_in(state) > 0.0)
+      @filter.is_possible_from(steps_late, at, tick)
+        == (before.is_possible_from(steps_late, at, tick) and likelihood_in(state) > 0.0)
     }
   }
 
   claim if succeeds and result == :accepted {
     every timed in 0..@filter.timed_states() {
       every at, state in @states {
-        @filter.has_time(later, timed, at)
-          == (before.may_have_time(later, timed, at, tick) and likelihood_in(state) > 0.0)
+        @filter.has_time(steps_late, timed, at)
+          == (before.may_have_time(steps_late, timed, at, tick) and likelihood_in(state) > 0.0)
       }
     }
   }
@@ -165,7 +166,7 @@ pub fn Tracker.advance_to(edit self, tick: Int) fails Refusal {
 pub fn Tracker.current(self) -> Estimate<State> {
   claim result.tick == @filter.now and @is_sound(result)
   claim every at, state in @states {
-    (result.probabilities[state] != 0.0) == @filter.is_plausible(at, result.tick)
+    (result.probabilities[state] != 0.0) == @filter.is_possible_without_hindsight(at, result.tick)
   }
 
   @estimate(@filter.now, @filter.current())
@@ -185,7 +186,7 @@ pub fn Tracker.forecast(edit self, tick: Int) -> Estimate<State> fails Refusal {
   claim if succeeds { result.tick == tick and @is_sound(result) }
   claim if succeeds {
     every at, state in @states {
-      (result.probabilities[state] != 0.0) == @filter.is_plausible(at, tick)
+      (result.probabilities[state] != 0.0) == @filter.is_possible_without_hindsight(at, tick)
     }
   }
 
@@ -196,7 +197,7 @@ pub fn Tracker.forecast(edit self, tick: Int) -> Estimate<State> fails Refusal {
 // Returns the estimate for an earlier step, in the light of all that has been observed since. The
 // latest step is 0 steps back. Returns none if there's no such step, or it's beyond the hindsight.
 pub fn Tracker.revised(self, steps_back: Int) -> Estimate<State>? {
-  claim (result is not none) == (0 <= steps_back <= @filter.earlier_steps())
+  claim (result is not none) == (0 <= steps_back <= @filter.revisable_steps())
   claim if result is some(estimate) {
     estimate.tick == @filter.step_tick(steps_back)
       and @is_sound(estimate)
@@ -284,7 +285,7 @@ spec fn Tracker.is_sound(self, estimate: Estimate<State>) -> Bool {
 spec fn Tracker.has_hindsight(self, estimate: Estimate<State>) -> Bool {
   every at, state in @states {
     estimate.probabilities.get(state) is some(probability)
-      and (probability != 0.0) == @filter.was_possible(at, estimate.tick)
+      and (probability != 0.0) == @filter.is_possible_with_hindsight(at, estimate.tick)
   }
 }
 

@@ -42,8 +42,10 @@ pub fn Chain.new(take chances: Matrix, counts_time: Bool) -> Chain {
   Chain { chances, leaps: [Leap { ticks: 1, chances, time }] }
 }
 
-// Adds the leaps that make a gap of this size quick to cross. A gap that wasn't prepared for takes
-// more leaps, and gets the same answer.
+// Adds the leaps that make any gap up to this size quick to cross. Such a gap takes one leap for
+// each bit that's set in its length, so longer leaps that are added later can't change its answer,
+// even in its rounding. A gap that wasn't prepared for takes more leaps, and gets the same answer
+// only up to rounding.
 pub fn Chain.prepare(edit self, gap: Int) {
   claim identical(@chances, old @chances) and @timed_states() == (old self).timed_states()
 

@@ -35,10 +35,19 @@ test "a cycle is in exactly one state after any gap" (gap: Int) {
   expect after(cycle, [1.0, 0.0, 0.0], gap) == expected
 }
 
-test "a gap that wasn't prepared for gets the same answer" {
+test "a gap that wasn't prepared for gets the same answer, up to rounding" {
   rows: List<List<F64>> = [[0.99, 0.01], [0.03, 0.97]]
   unprepared = chain_of(rows).forward(weights_of([1.0, 0.0]), 100)
   expect unprepared[1].to_float().is_near(after(rows, [1.0, 0.0], 100)[1], 1e-14)
+}
+
+test "once a gap is prepared for, longer leaps don't even change its rounding" {
+  rows: List<List<F64>> = [[0.99, 0.01], [0.03, 0.97]]
+  gap = each(0..70)
+  var chain = chain_of(rows)
+  chain.prepare(Int.max_value())
+  crossed = chain.forward(weights_of([1.0, 0.0]), gap)
+  expect crossed.map(weight => weight.to_float()) == after(rows, [1.0, 0.0], gap)
 }
 
 test "there's one leap for each bit of the longest gap so far" {

@@ -43,7 +43,7 @@ pub type Filter {
   // The steps before the latest, oldest first. One is kept while it's within the hindsight, or a
   // late observation could go back to it.
   earlier: Deque<Step>,
-  hindsight: Size,
+  pub readonly hindsight: Size,
   pub readonly allowed_lateness: Tick,
   // The earliest tick that an observation may be for.
   pub readonly earliest: Tick,
@@ -88,7 +88,7 @@ pub fn Filter.new(
   require chances.size == start.size
   proved require has_no_dead_end(chances) and has_any_weight(start)
   claim result.starts_with(old start, old chances, tick) and result.now == tick
-  claim result.earlier_steps() == 0 and result.most_earlier_steps() == hindsight
+  claim result.revisable_steps() == 0 and result.hindsight == hindsight
   claim result.allowed_lateness == allowed_lateness
     and result.earliest == tick
     and result.keeps_nothing_spare()
@@ -117,7 +117,7 @@ pub fn Filter.advance_to(edit self, tick: Int) fails Refusal {
   claim if fails { identical(self, old self) } else { @now == tick and @knows_same_as(old self) }
 
   if tick < @now { fail :too_early(@now) }
-  @reach(tick)
+  @move_clock_to(tick)
 }
 
 pub fn Filter.observe(edit self, tick: Int, likelihoods: [F64], sway_limit: SwayLimit?) -> Outcome
@@ -125,14 +125,14 @@ pub fn Filter.observe(edit self, tick: Int, likelihoods: [F64], sway_limit: Sway
   require likelihoods.size == @state_count
   proved require @latest_tick() - @allowed_lateness <= @earliest
   spec before = old self
-  spec later = before.steps_after(tick)
+  spec steps_late = before.steps_after(tick)
 
   claim fails == (tick < before.earliest or likelihoods.any(number => not is_weight(number)))
   claim if fails { identical(self, before) } else { @now == max(before.now, tick) }
   claim @has_same_model_as(before)
   claim if succeeds {
     (result == :accepted) == any state in 0..@size() {
-      before.was_possible(state, tick) and likelihoods[state] > 0.0
+      before.is_possible_with_hindsight(state, tick) and likelihoods[state] > 0.0
     }
   }
 
@@ -145,21 +145,25 @@ pub fn Filter.observe(edit self, tick: Int, likelihoods: [F64], sway_limit: Sway
   }
 
   claim if succeeds and result == :accepted and not before.has_step_at(tick) {
-    is_cut_down(@evidence_back(later), likelihoods.map(number => Weight.of(number)), sway_limit)
+    is_cut_down(
+      @evidence_back(steps_late),
+      likelihoods.map(number => Weight.of(number)),
+      sway_limit,
+    )
   }
 
   claim if succeeds and result == :accepted {
     every state in 0..@size() {
-      @is_plausible_from(later, state, tick)
-        == (before.is_plausible_from(later, state, tick) and likelihoods[state] > 0.0)
+      @is_possible_from(steps_late, state, tick)
+        == (before.is_possible_from(steps_late, state, tick) and likelihoods[state] > 0.0)
     }
   }
 
   claim if succeeds and result == :accepted {
     every state in 0..@timed_states() {
       every reached in 0..@size() {
-        @has_time(later, state, reached)
-          == (before.may_have_time(later, state, reached, tick) and likelihoods[reached] > 0.0)
+        @has_time(steps_late, state, reached)
+          == (before.may_have_time(steps_late, state, reached, tick) and likelihoods[reached] > 0.0)
       }
     }
   }
@@ -169,20 +173,21 @@ pub fn Filter.observe(edit self, tick: Int, likelihoods: [F64], sway_limit: Sway
     fail :bad_likelihood(at)
   }
 
-  @reach(tick)
+  @move_clock_to(tick)
 
   // This can't be left to `take_in`, which may be given the product of a tick's observations.
   evidence = sway.limited(likelihoods.map(number => Weight.of(number)), sway_limit)
   spec observed = evidence
   prove every state in 0..@size() { has_weight(observed, state) == (likelihoods[state] > 0.0) }
   prove every state in 0..@size() {
-    @was_possible(state, tick) == before.was_possible(state, tick)
+    @is_possible_with_hindsight(state, tick) == before.is_possible_with_hindsight(state, tick)
   }
 
   // With no step after the tick, there's no hindsight to rule a state out.
   prove if tick >= @latest.tick {
-    later == 0
-      and every state in 0..@size() { @was_possible(state, tick) == @is_plausible(state, tick) }
+    steps_late == 0 and every state in 0..@size() {
+      @is_possible_with_hindsight(state, tick) == @is_possible_without_hindsight(state, tick)
+    }
   }
 
   outcome = if tick < @latest.tick {
@@ -205,11 +210,11 @@ fn Filter.take_in_late(edit self, tick: Tick, take evidence: Vector) -> Outcome 
   require evidence.size == @state_count
   proved require @earliest <= tick < @latest.tick
   spec before = old self
-  spec later = before.steps_after(tick)
+  spec steps_late = before.steps_after(tick)
 
   claim @has_same_limits_as(before)
   claim (result == :accepted) == any state in 0..@size() {
-    before.was_possible(state, tick) and has_weight(old evidence, state)
+    before.is_possible_with_hindsight(state, tick) and has_weight(old evidence, state)
   }
 
   claim if result == :impossible {
@@ -217,13 +222,14 @@ fn Filter.take_in_late(edit self, tick: Tick, take evidence: Vector) -> Outcome 
   } else {
     @latest.tick == before.latest.tick
       and @keeps_steps_of(before, tick)
-      and @has_weighed(before, later, tick, old evidence)
+      and @has_weighed(before, steps_late, tick, old evidence)
   }
 
   if not vectors.dot(@smoothed(tick), evidence).is_positive() { return :impossible }
 
   var undone = @undo_steps_after(tick)
-  prove identical(@latest, before.step_back(later)) and identical(@time, before.time_back(later))
+  prove identical(@latest, before.step_back(steps_late))
+    and identical(@time, before.time_back(steps_late))
   prove every at in 0..before.steps().size {
     covers(before.steps(), at, tick) == (at == @earlier.size)
   }
@@ -236,18 +242,18 @@ fn Filter.take_in_late(edit self, tick: Tick, take evidence: Vector) -> Outcome 
   spec joined = self
   while undone.pop() is some(step) {
     decreases undone.size
-    invariant @has_same_limits_as(before) and undone.size <= later
-    invariant @earlier.size + undone.size == joined.earlier.size + later
-    invariant @earlier_times.size + undone.size == joined.earlier_times.size + later
+    invariant @has_same_limits_as(before) and undone.size <= steps_late
+    invariant @earlier.size + undone.size == joined.earlier.size + steps_late
+    invariant @earlier_times.size + undone.size == joined.earlier_times.size + steps_late
     invariant every back in 0..=joined.earlier.size {
-      identical(@step_back(back + later - undone.size), joined.step_back(back))
+      identical(@step_back(back + steps_late - undone.size), joined.step_back(back))
     }
 
     invariant every back in 0..=joined.earlier_times.size {
-      identical(@time_back(back + later - undone.size), joined.time_back(back))
+      identical(@time_back(back + steps_late - undone.size), joined.time_back(back))
     }
 
-    invariant every back in undone.size..later {
+    invariant every back in undone.size..steps_late {
       has_same_evidence(@step_back(back - undone.size), before.step_back(back))
     }
 
@@ -268,7 +274,7 @@ fn Filter.take_in_late(edit self, tick: Tick, take evidence: Vector) -> Outcome 
     prove identical(step, before.steps()[at])
       and is_next(@chain.chances, before.steps()[at - 1], step)
     prove any state in 0..@size() {
-      @is_plausible(state, step.tick)
+      @is_possible_without_hindsight(state, step.tick)
         and has_weight(step.evidence, state)
         and goes_on(@chain.chances, before.steps(), at + 1, state, step.tick)
     }
@@ -308,7 +314,7 @@ fn Filter.undo_step(edit self) -> Step {
 fn Filter.redo_step(edit self, take step: Step) {
   proved require @latest.tick < step.tick <= @now and step.evidence.size == @state_count
   proved require any state in 0..@size() {
-    @is_plausible(state, step.tick) and has_weight(step.evidence, state)
+    @is_possible_without_hindsight(state, step.tick) and has_weight(step.evidence, state)
   }
 
   claim @has_same_limits_as(old self) and @is_one_step_past(old self)
@@ -343,7 +349,7 @@ fn Filter.take_in(edit self, tick: Tick, take evidence: Vector) -> Outcome {
   require @latest.tick <= tick <= @now, evidence.size == @state_count
   claim @has_same_limits_as(old self)
   claim (result == :accepted) == any state in 0..@size() {
-    (old self).is_plausible(state, tick) and has_weight(old evidence, state)
+    (old self).is_possible_without_hindsight(state, tick) and has_weight(old evidence, state)
   }
 
   claim if result == :impossible {
@@ -358,7 +364,8 @@ fn Filter.take_in(edit self, tick: Tick, take evidence: Vector) -> Outcome {
 
   // Stating this once saves the prover a long search.
   prove every state in 0..@size() {
-    has_weight(joint, state) == (@is_plausible(state, tick) and has_weight(evidence, state))
+    has_weight(joint, state)
+      == (@is_possible_without_hindsight(state, tick) and has_weight(evidence, state))
   }
 
   if not vectors.has_positive(joint) { return :impossible }
@@ -371,7 +378,7 @@ fn Filter.take_in(edit self, tick: Tick, take evidence: Vector) -> Outcome {
   :accepted
 }
 
-fn Filter.reach(edit self, tick: Tick) {
+fn Filter.move_clock_to(edit self, tick: Tick) {
   @chain.prepare(tick - @latest.tick)
   @now = max(@now, tick)
 }
@@ -388,7 +395,7 @@ fn Filter.record(edit self, take step: Step, take time: Matrix) {
 
   if step.tick == @latest.tick {
     prove every state in 0..@size() {
-      @is_plausible(state, step.tick) == has_weight(@latest.beliefs, state)
+      @is_possible_without_hindsight(state, step.tick) == has_weight(@latest.beliefs, state)
     }
 
     prove every state in 0..@time.size {
@@ -409,7 +416,10 @@ fn Filter.record(edit self, take step: Step, take time: Matrix) {
 
 pub fn Filter.current(self) -> Vector {
   claim result.size == @state_count
-  claim every state in 0..@size() { has_weight(result, state) == @is_plausible(state, @now) }
+  claim every state in 0..@size() {
+    has_weight(result, state) == @is_possible_without_hindsight(state, @now)
+  }
+
   claim every state in 0..@size() {
     if has_weight(result, state) { @is_reachable(state, @now) }
   }
@@ -429,7 +439,9 @@ pub fn Filter.forecast(edit self, tick: Int) -> Vector fails Refusal {
 
   claim if succeeds { result.size == @state_count }
   claim if succeeds {
-    every state in 0..@size() { has_weight(result, state) == @is_plausible(state, tick) }
+    every state in 0..@size() {
+      has_weight(result, state) == @is_possible_without_hindsight(state, tick)
+    }
   }
 
   claim if succeeds {
@@ -485,11 +497,11 @@ fn Filter.time_until(self, tick: Tick) -> Matrix {
 pub fn Filter.tick_of(self, steps_back: Int) -> Int? {
   claim result == @step_tick(steps_back)
 
-  if 0 <= steps_back <= @most_steps_back() { @step(steps_back).tick } else { none }
+  if 0 <= steps_back <= @count_revisable_steps() { @step(steps_back).tick } else { none }
 }
 
 // Steps that are kept only for late observations don't extend the hindsight.
-fn Filter.most_steps_back(self) -> Size { min(@earlier.size, @hindsight) }
+fn Filter.count_revisable_steps(self) -> Size { min(@earlier.size, @hindsight) }
 
 // Returns the probabilities at a tick, given what was observed both before it and since. Returns
 // none unless the tick is between the oldest step within the hindsight and now.
@@ -503,21 +515,25 @@ pub fn Filter.revised(self, tick: Int) -> Vector? {
   }
 
   claim if result is some(beliefs) {
-    every state in 0..@size() { has_weight(beliefs, state) == @was_possible(state, tick) }
+    every state in 0..@size() {
+      has_weight(beliefs, state) == @is_possible_with_hindsight(state, tick)
+    }
   }
 
-  if @step(@most_steps_back()).tick <= tick <= @now { @sized(@smoothed(tick)) } else { none }
+  if @step(@count_revisable_steps()).tick <= tick <= @now { @sized(@smoothed(tick)) } else { none }
 }
 
 // Runs the backward pass from the latest step to a tick, and returns the probabilities there.
 fn Filter.smoothed(self, tick: Tick) -> Vector {
   proved require @steps()[0].tick <= tick
   claim only_reached(@chain.chances, @first.beliefs, result, tick - @first.tick)
-  claim every state in 0..@size() { has_weight(result, state) == @was_possible(state, tick) }
+  claim every state in 0..@size() {
+    has_weight(result, state) == @is_possible_with_hindsight(state, tick)
+  }
 
   // The likelihood of all that was observed after this step's tick, given each state at that tick.
   // At the step that the tick falls in, it's given each state at the tick itself.
-  var later = vectors.ones(@latest.beliefs.size), steps_back = 0
+  var likelihoods = vectors.ones(@latest.beliefs.size), steps_back = 0
   proof something_is_reached(
     @chain.chances,
     @latest.beliefs,
@@ -536,17 +552,25 @@ fn Filter.smoothed(self, tick: Tick) -> Vector {
       @chain.chances,
       @steps(),
       @earlier.size - steps_back,
-      later,
+      likelihoods,
       max(@steps()[@earlier.size - steps_back].tick, tick),
     )
 
     spec at = @earlier.size - steps_back
     step = @step(steps_back)
     gap = step.tick - max(@step(steps_back + 1).tick, tick)
-    weighed = vectors.pairwise(later, step.evidence)
+    weighed = vectors.pairwise(likelihoods, step.evidence)
     carried = @chain.backward(weighed, gap)
-    proof picking_goes_back(@chain.chances, @steps(), at, later, weighed, carried, step.tick - gap)
-    later = carried
+    proof picking_goes_back(
+      @chain.chances,
+      @steps(),
+      at,
+      likelihoods,
+      weighed,
+      carried,
+      step.tick - gap,
+    )
+    likelihoods = carried
     steps_back += 1
   }
 
@@ -555,7 +579,7 @@ fn Filter.smoothed(self, tick: Tick) -> Vector {
     covers(@steps(), at, tick) == (at == @earlier.size - steps_back)
   }
 
-  vectors.normalized(vectors.pairwise(@predicted(@step(steps_back), tick), later))
+  vectors.normalized(vectors.pairwise(@predicted(@step(steps_back), tick), likelihoods))
 }
 
 // Tracker is generic, so its guards are proved again in each program that imports it. This tells
@@ -620,9 +644,7 @@ pub spec fn Filter.chances_from(self, state: Int) -> [Weight] { @chain.chances.g
 pub spec fn Filter.latest_tick(self) -> Int { @latest.tick }
 
 // How many steps before the latest can be revised.
-pub spec fn Filter.earlier_steps(self) -> Int { min(@earlier.size, @hindsight) }
-
-pub spec fn Filter.most_earlier_steps(self) -> Int { @hindsight }
+pub spec fn Filter.revisable_steps(self) -> Int { min(@earlier.size, @hindsight) }
 
 // The steps that are kept, oldest first.
 spec fn Filter.steps(self) -> [Step] { @earlier.items() + [@latest] }
@@ -648,26 +670,26 @@ pub spec fn Filter.has_step_at(self, tick: Int) -> Bool {
 
 pub spec fn Filter.evidence_back(self, back: Int) -> [Weight] { @step_back(back).evidence }
 
-pub spec fn Filter.oldest_tick(self) -> Int { @step_back(@earlier_steps()).tick }
+pub spec fn Filter.oldest_tick(self) -> Int { @step_back(@revisable_steps()).tick }
 
 pub spec fn Filter.step_tick(self, steps_back: Int) -> Int? {
-  if 0 <= steps_back <= @earlier_steps() { @step_back(steps_back).tick } else { none }
+  if 0 <= steps_back <= @revisable_steps() { @step_back(steps_back).tick } else { none }
 }
 
 // Whether there's a step at this tick, in its place among an older filter's. Those after it have
 // the evidence that they had, and those before it are as they were, unless they're beyond the
 // hindsight and have been dropped.
 pub spec fn Filter.keeps_steps_of(self, older: Filter, tick: Int) -> Bool {
-  later = older.steps_after(tick)
-  added = if older.step_back(later).tick == tick { 0 } else { 1 }
-  later <= @earlier_times.size <= older.earlier_times.size + added
+  steps_late = older.steps_after(tick)
+  added = if older.step_back(steps_late).tick == tick { 0 } else { 1 }
+  steps_late <= @earlier_times.size <= older.earlier_times.size + added
     and min(older.earlier.size + added, @hindsight) <= @earlier.size <= older.earlier.size + added
-    and @step_back(later).tick == tick
-    and every back in 0..later { has_same_evidence(@step_back(back), older.step_back(back)) }
-    and every back in later + 1..=@earlier.size {
+    and @step_back(steps_late).tick == tick
+    and every back in 0..steps_late { has_same_evidence(@step_back(back), older.step_back(back)) }
+    and every back in steps_late + 1..=@earlier.size {
       identical(@step_back(back), older.step_back(back - added))
     }
-    and every back in later + 1..=@earlier_times.size {
+    and every back in steps_late + 1..=@earlier_times.size {
       identical(@time_back(back), older.time_back(back - added))
     }
 }
@@ -712,7 +734,7 @@ spec fn Filter.is_tail_of(self, older: Filter) -> Bool {
     earlier: @earlier,
     earlier_times: @earlier_times,
   })
-    and older.earlier_steps() <= @earlier.size <= older.earlier.size
+    and older.revisable_steps() <= @earlier.size <= older.earlier.size
     and @earlier_times.size <= older.earlier_times.size
     and identical(@earlier.items(), older.earlier.items()[older.earlier.size - @earlier.size..])
     and identical(
@@ -726,7 +748,7 @@ spec fn Filter.has_weighed(self, older: Filter, back: Int, tick: Int, evidence: 
   (older.step_back(back).tick == tick or identical(@step_back(back).evidence, evidence))
     and every reached in 0..@size() {
       has_weight(@step_back(back).beliefs, reached)
-        == (older.is_plausible_from(back, reached, tick) and has_weight(evidence, reached))
+        == (older.is_possible_from(back, reached, tick) and has_weight(evidence, reached))
     }
     and every state in 0..@timed_states() {
       every reached in 0..@size() {
@@ -742,17 +764,17 @@ pub spec fn Filter.is_reachable(self, state: Int, tick: Int) -> Bool {
 }
 
 // Whether it can be reached at this tick from a state that the latest step left possible.
-pub spec fn Filter.is_plausible(self, state: Int, tick: Int) -> Bool {
-  @is_plausible_from(0, state, tick)
+pub spec fn Filter.is_possible_without_hindsight(self, state: Int, tick: Int) -> Bool {
+  @is_possible_from(0, state, tick)
 }
 
 // The same, from the step that's `back` steps before the latest.
-pub spec fn Filter.is_plausible_from(self, back: Int, state: Int, tick: Int) -> Bool {
+pub spec fn Filter.is_possible_from(self, back: Int, state: Int, tick: Int) -> Bool {
   can_reach(@chain.chances, @step_back(back).beliefs, state, tick - @step_back(back).tick)
 }
 
 // Whether it lies, at this tick, on a path through states that the steps around it left possible.
-pub spec fn Filter.was_possible(self, state: Int, tick: Int) -> Bool {
+pub spec fn Filter.is_possible_with_hindsight(self, state: Int, tick: Int) -> Bool {
   any at in 0..@steps().size {
     covers(@steps(), at, tick) and fits(@chain.chances, @steps(), at, state, tick)
   }
@@ -830,10 +852,10 @@ proof fn tail_keeps_steps(
   tick: Int,
   evidence: [Weight],
 ) {
-  spec later = before.steps_after(tick)
+  spec steps_late = before.steps_after(tick)
 
-  require whole.keeps_steps_of(before, tick), whole.has_weighed(before, later, tick, evidence)
+  require whole.keeps_steps_of(before, tick), whole.has_weighed(before, steps_late, tick, evidence)
   require tail.is_tail_of(whole), tail.earliest <= tick
 
-  claim tail.keeps_steps_of(before, tick) and tail.has_weighed(before, later, tick, evidence)
+  claim tail.keeps_steps_of(before, tick) and tail.has_weighed(before, steps_late, tick, evidence)
 }

@@ -95,38 +95,37 @@ pub spec fn goes_on(chances: [Vector], steps: [Step], next: Int, state: Int, tic
   }
 }
 
-// Whether, of the states that a step can reach by a tick, `later` gives weight to just those that
-// fit.
+// Whether, of the states that a step can reach by a tick, just those that fit have a likelihood.
 pub spec fn picks_fitting(
   chances: [Vector],
   steps: [Step],
   at: Int,
-  later: [Weight],
+  likelihoods: [Weight],
   tick: Int,
 ) -> Bool {
-  0 <= at < steps.size and later.size == chances.size and every state in 0..chances.size {
+  0 <= at < steps.size and likelihoods.size == chances.size and every state in 0..chances.size {
     fits(chances, steps, at, state, tick)
       == (can_reach(chances, steps[at].beliefs, state, tick - steps[at].tick)
-        and has_weight(later, state))
+        and has_weight(likelihoods, state))
   }
 }
 
-// The backward pass keeps that true as it weighs `later` by a step's evidence, and carries it back.
+// The backward pass keeps that true as it weighs them by a step's evidence, and carries them back.
 pub proof fn picking_goes_back(
   chances: [Vector],
   steps: [Step],
   at: Int,
-  later: [Weight],
+  likelihoods: [Weight],
   weighed: [Weight],
   carried: [Weight],
   tick: Int,
 ) {
   require 1 <= at < steps.size, steps[at - 1].tick <= tick <= steps[at].tick
   require is_next(chances, steps[at - 1], steps[at])
-  require picks_fitting(chances, steps, at, later, steps[at].tick)
+  require picks_fitting(chances, steps, at, likelihoods, steps[at].tick)
   require every state in 0..chances.size {
     has_weight(weighed, state)
-      == (has_weight(later, state) and has_weight(steps[at].evidence, state))
+      == (has_weight(likelihoods, state) and has_weight(steps[at].evidence, state))
   }
 
   require are_sources(chances, carried, weighed, steps[at].tick - tick)
