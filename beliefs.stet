@@ -7,6 +7,7 @@ must terminate
 
 import ./src/filter { Filter }
 import ./src/model { Model, are_distinct, is_row_for, is_valid_model }
+import ./src/outcomes
 import ./src/steps
 import ./src/sway { is_cut_down }
 import ./src/weight { Weight, is_weight }
@@ -14,8 +15,8 @@ import ./src/weight { Weight, is_weight }
 pub type Tick = steps.Tick
 pub type Change<State> = model.Change<State>
 pub type ModelError = model.ModelError
-pub type Outcome = filter.Outcome
-pub type Refusal = filter.Refusal
+pub type Outcome = outcomes.Outcome
+pub type Refusal = outcomes.Refusal
 pub type SwayLimit = sway.SwayLimit
 
 // No probability could be above 1, so that isn't allowed as a threshold.

@@ -2,6 +2,7 @@
 // positions.
 
 import ./chain { Chain }
+import ./outcomes { Outcome, Refusal }
 import ./paths { are_reached, can_reach, only_reached, reach_continues, something_is_reached }
 import ./steps {
   Step, Tick, any_fits, are_in_order, are_linked, count_after, covers, fits, goes_on, is_next,
@@ -13,24 +14,6 @@ import ./visits {
   are_timed, can_ever_reach, can_have_time, is_timed_only_if_reached, time_needs_reaching,
 }
 import ./weight { Weight, is_weight }
-
-// Why a call was refused. A call that's refused changes nothing.
-pub type Refusal =
-  | too_early(Int)       // Holds the earliest tick that the call would have taken.
-  | bad_likelihood(Int)  // Holds the position of the state, in the order they were declared.
-
-Refusal is Shown {
-  fn text(self) -> Text {
-    match self {
-      :too_early(earliest) => "the tick is too early, since it can't be before {earliest}"
-      :bad_likelihood(at) => "the likelihood for the state at index {at} is negative or not finite"
-    }
-  }
-}
-
-// An observation is impossible if its likelihood is 0 in every state whose probability at its tick
-// isn't, given all that has been accepted.
-pub type Outcome = accepted | impossible
 
 // The beliefs for `now` are worked out from the latest step when they're asked for, so that they
 // don't depend, even in their rounding, on how often the time was advanced.
