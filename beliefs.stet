@@ -2,6 +2,13 @@
 
 pub module
 
+// To keep importers' releases working, code that's generic in State, here and in src/model.stet,
+// must have no guard that takes a long proof. Each importer proves those guards again, for its own
+// State, and a long proof then passes for some importers and fails for others.
+//
+// It takes one to show that a vector has a weight for each state. So say that in a `claim` or a
+// `proved require`, and not in a `where` or a plain `require`, and leave indexing a vector to code
+// that isn't generic. Add each new call to test/setup.sh, so that the scripts check this.
 must only panic explicitly
 must terminate
 
@@ -10,6 +17,7 @@ import ./src/model { Model, are_distinct, is_row_for, is_valid_model }
 import ./src/outcomes
 import ./src/steps
 import ./src/sway { is_cut_down }
+import ./src/vectors
 import ./src/weight { Weight, is_weight }
 
 pub type Tick = steps.Tick
@@ -56,7 +64,7 @@ pub type Tracker<State: Key + Copy + Owned> {
   states: List<State>,
   pub readonly settings: Settings,
   filter: Filter,
-} where states.size == filter.state_count
+}
   claim @states.size == @filter.size() and are_distinct(@states)
   claim @filter.hindsight == @settings.hindsight
   claim @filter.allowed_lateness == @settings.allowed_lateness and @filter.keeps_nothing_spare()
@@ -230,7 +238,7 @@ pub fn Tracker.expected_ticks(self) -> Map<State, F64> {
 }
 
 fn Tracker.estimate(self, tick: Int, beliefs: [Weight]) -> Estimate<State> {
-  require beliefs.size == @states.size
+  proved require beliefs.size == @states.size
 
   probabilities = @by_state(beliefs)
   Estimate { tick, state: confident_state(probabilities, @settings.confidence), probabilities }
@@ -261,13 +269,13 @@ fn is_clearly_above(probability: F64, level: F64) -> Bool {
 }
 
 fn Tracker.by_state(self, weights: [Weight]) -> Map<State, F64> {
-  require weights.size == @states.size
+  proved require weights.size == @states.size
   claim every at, state in @states {
     result.get(state) is some(number) and (number != 0.0) == weights[at].is_positive()
   }
 
   var numbers = Map<State, F64>()
-  for at, state in @states { numbers[state] = weights[at].to_float() }
+  for at, state in @states { numbers[state] = vectors.float_at(weights, at) }
   numbers
 }
 

@@ -18,7 +18,6 @@ import ./weight { Weight, is_weight }
 // The beliefs for `now` are worked out from the latest step when they're asked for, so that they
 // don't depend, even in their rounding, on how often the time was advanced.
 pub type Filter {
-  pub readonly state_count: Size,
   chain: Chain,
   // Only the claims read this. It is stored so that tests can still compare whole filters.
   first: Step,
@@ -39,7 +38,6 @@ pub type Filter {
   earlier_times: Deque<Matrix>,
   pub readonly now: Tick,
 } where latest.tick <= now
-  claim @state_count == @chain.chances.size
   claim follows(@chain.chances, @first, @latest)
   claim every step in @earlier { follows(@chain.chances, @first, step) }
   claim are_in_order(@earlier.items() + [@latest])
@@ -68,8 +66,7 @@ pub fn Filter.new(
   allowed_lateness: Tick,
   counts_time: Bool,
 ) -> Filter {
-  require chances.size == start.size
-  proved require has_no_dead_end(chances) and has_any_weight(start)
+  proved require chances.size == start.size and has_no_dead_end(chances) and has_any_weight(start)
   claim result.starts_with(old start, old chances, tick) and result.now == tick
   claim result.revisable_steps() == 0 and result.hindsight == hindsight
   claim result.allowed_lateness == allowed_lateness
@@ -81,7 +78,6 @@ pub fn Filter.new(
   time = List.filled(if counts_time { start.size } else { 0 }, vectors.zeros(start.size))
   latest = Step { tick, evidence: vectors.ones(start.size), beliefs: start }
   Filter {
-    state_count: chances.size,
     chain: Chain.new(chances, counts_time),
     first: latest,
     latest,
@@ -105,7 +101,7 @@ pub fn Filter.advance_to(edit self, tick: Int) fails Refusal {
 
 pub fn Filter.observe(edit self, tick: Int, likelihoods: [F64], sway_limit: SwayLimit?) -> Outcome
     fails Refusal {
-  require likelihoods.size == @state_count
+  proved require likelihoods.size == @size()
   proved require @latest_tick() - @allowed_lateness <= @earliest
   spec before = old self
   spec steps_late = before.steps_after(tick)
@@ -190,7 +186,7 @@ pub fn Filter.observe(edit self, tick: Int, likelihoods: [F64], sway_limit: Sway
 
 // Undoes the steps after a tick, takes in the evidence, and then takes those steps in again.
 fn Filter.take_in_late(edit self, tick: Tick, take evidence: Vector) -> Outcome {
-  require evidence.size == @state_count
+  proved require evidence.size == @size()
   proved require @earliest <= tick < @latest.tick
   spec before = old self
   spec steps_late = before.steps_after(tick)
@@ -295,7 +291,7 @@ fn Filter.undo_step(edit self) -> Step {
 }
 
 fn Filter.redo_step(edit self, take step: Step) {
-  proved require @latest.tick < step.tick <= @now and step.evidence.size == @state_count
+  proved require @latest.tick < step.tick <= @now and step.evidence.size == @size()
   proved require any state in 0..@size() {
     @is_possible_without_hindsight(state, step.tick) and has_weight(step.evidence, state)
   }
@@ -329,7 +325,7 @@ fn Filter.forget(edit self) {
 
 // Takes in evidence for the latest step's tick, or for one after it.
 fn Filter.take_in(edit self, tick: Tick, take evidence: Vector) -> Outcome {
-  require @latest.tick <= tick <= @now, evidence.size == @state_count
+  proved require @latest.tick <= tick <= @now, evidence.size == @size()
   claim @has_same_limits_as(old self)
   claim (result == :accepted) == any state in 0..@size() {
     (old self).is_possible_without_hindsight(state, tick) and has_weight(old evidence, state)
@@ -398,7 +394,7 @@ fn Filter.record(edit self, take step: Step, take time: Matrix) {
 }
 
 pub fn Filter.current(self) -> Vector {
-  claim result.size == @state_count
+  claim result.size == @size()
   claim every state in 0..@size() {
     has_weight(result, state) == @is_possible_without_hindsight(state, @now)
   }
@@ -407,7 +403,7 @@ pub fn Filter.current(self) -> Vector {
     if has_weight(result, state) { @is_reachable(state, @now) }
   }
 
-  @sized(vectors.normalized(@predicted(@latest, @now)))
+  vectors.normalized(@predicted(@latest, @now))
 }
 
 // Returns what `current` would after advancing to a tick. It keeps the leaps that it prepares, so
@@ -420,7 +416,7 @@ pub fn Filter.forecast(edit self, tick: Int) -> Vector fails Refusal {
     @now == old @now and @knows_same_as(old self)
   }
 
-  claim if succeeds { result.size == @state_count }
+  claim if succeeds { result.size == @size() }
   claim if succeeds {
     every state in 0..@size() {
       has_weight(result, state) == @is_possible_without_hindsight(state, tick)
@@ -435,18 +431,18 @@ pub fn Filter.forecast(edit self, tick: Int) -> Vector fails Refusal {
 
   if tick < @now { fail :too_early(@now) }
   @chain.prepare(tick - @latest.tick)
-  @sized(vectors.normalized(@predicted(@latest, tick)))
+  vectors.normalized(@predicted(@latest, tick))
 }
 
 pub fn Filter.expected_ticks(self) -> Vector {
   proved require @timed_states() == @size()
-  claim result.size == @state_count
+  claim result.size == @size()
   claim every state in 0..result.size { has_weight(result, state) == @may_have_been_in(state) }
   claim every state in 0..result.size {
     if has_weight(result, state) { @was_ever_reachable(state) }
   }
 
-  @sized(@time_until(@now).map(row => vectors.total(row)))
+  @time_until(@now).map(row => vectors.total(row))
 }
 
 fn Filter.time_until(self, tick: Tick) -> Matrix {
@@ -490,7 +486,7 @@ fn Filter.count_revisable_steps(self) -> Size { min(@earlier.size, @hindsight) }
 // none unless the tick is between the oldest step within the hindsight and now.
 pub fn Filter.revised(self, tick: Int) -> Vector? {
   claim (result is not none) == (@oldest_tick() <= tick <= @now)
-  claim if result is some(beliefs) { beliefs.size == @state_count }
+  claim if result is some(beliefs) { beliefs.size == @size() }
   claim if result is some(beliefs) {
     every state in 0..@size() {
       if has_weight(beliefs, state) { @is_reachable(state, tick) }
@@ -503,7 +499,7 @@ pub fn Filter.revised(self, tick: Int) -> Vector? {
     }
   }
 
-  if @step(@count_revisable_steps()).tick <= tick <= @now { @sized(@smoothed(tick)) } else { none }
+  if @step(@count_revisable_steps()).tick <= tick <= @now { @smoothed(tick) } else { none }
 }
 
 // Runs the backward pass from the latest step to a tick, and returns the probabilities there.
@@ -563,16 +559,6 @@ fn Filter.smoothed(self, tick: Tick) -> Vector {
   }
 
   vectors.normalized(vectors.pairwise(@predicted(@step(steps_back), tick), likelihoods))
-}
-
-// Tracker is generic, so its guards are proved again in each program that imports it. This tells
-// them a result's size, so that they don't need the long proofs.
-fn Filter.sized(self, take weights: Vector) -> Vector {
-  require weights.size == @state_count
-  claim result.size == @state_count
-  claim identical(result, old weights)
-
-  weights
 }
 
 fn Filter.step(self, steps_back: Size) -> read Step {

@@ -36,11 +36,8 @@ ModelError is Shown {
   }
 }
 
-// The vectors and the matrix's rows are in the order of `states`, and each adds up to 1. Their
-// sizes are in the type because an importer's release needs them for `Tracker.new`'s guards, and
-// doesn't get them from `Model.new`'s claims.
+// The vectors and the matrix's rows are in the order of `states`, and each adds up to 1.
 pub data Model<State> { states: List<State>, start: Vector, chances: Matrix }
-  where start.size == states.size and chances.size == states.size
 
 pub fn Model.new<State: Key + Copy + Owned + Shown>(
   starting_weights: [(State, F64)],
@@ -79,12 +76,10 @@ fn checked_states<State: Key + Copy + Owned + Shown>(
   starting_weights: [(State, F64)],
 ) -> (List<State>, Vector) fails ModelError {
   claim succeeds == is_valid_start(starting_weights)
-
-  // This has to stand alone, so that an importer can prove Model's `where` without the long proofs.
-  claim if succeeds { result.1.size == result.0.size }
   claim if succeeds {
     result.0 == starting_weights.map(pair => pair.0)
       and are_distinct(result.0)
+      and result.1.size == result.0.size
       and has_any_weight(result.1)
       and every at, pair in starting_weights { has_weight(result.1, at) == (pair.1 > 0.0) }
   }

@@ -11,6 +11,13 @@ pub fn ones(size: Size) -> Vector { List.filled(size, one) }
 
 pub fn has_positive(weights: [Weight]) -> Bool { weights.any(weight => weight.is_positive()) }
 
+// Generic code can't index a vector itself, as the top of beliefs.stet explains.
+pub fn float_at(weights: [Weight], state: Size) -> F64 {
+  proved require state < weights.size
+
+  weights[state].to_float()
+}
+
 pub fn total(weights: [Weight]) -> Weight {
   claim result.is_positive() == has_positive(weights)
 

@@ -18,6 +18,6 @@ test "$(out/main)" = true
 # A guard that's left to the prover of claims is proved for some importers, and not for others.
 stet release -v >"$work/report" 2>&1
 if grep "that claims prove can't fail" "$work/report"; then
-  echo "A guard in the generic code needs a long proof. Give it a short claim or a type instead."
+  echo "A guard in the generic code needs a long proof. See the top of beliefs.stet."
   exit 1
 fi
