@@ -99,6 +99,15 @@ pub fn Filter.advance_to(edit self, tick: Int) fails Refusal {
   @move_clock_to(tick)
 }
 
+fn Filter.move_clock_to(edit self, tick: Tick) {
+  @prepare_for(tick)
+  @now = max(@now, tick)
+}
+
+// Every call that's given a new tick prepares for it first, so no gap is ever crossed unprepared.
+// That's why the leaps that a forecast adds can't change a later answer, even in its rounding.
+fn Filter.prepare_for(edit self, tick: Tick) { @chain.prepare(tick - @latest.tick) }
+
 pub fn Filter.observe(edit self, tick: Int, likelihoods: [F64], sway_limit: SwayLimit?) -> Outcome
     fails Refusal {
   proved require likelihoods.size == @size()
@@ -357,11 +366,6 @@ fn Filter.take_in(edit self, tick: Tick, take evidence: Vector) -> Outcome {
   :accepted
 }
 
-fn Filter.move_clock_to(edit self, tick: Tick) {
-  @chain.prepare(tick - @latest.tick)
-  @now = max(@now, tick)
-}
-
 fn Filter.record(edit self, take step: Step, take time: Matrix) {
   require @latest.tick <= step.tick <= @now
   proved require follows(@chain.chances, @first, step) and is_next(@chain.chances, @latest, step)
@@ -403,7 +407,7 @@ pub fn Filter.current(self) -> Vector {
     if has_weight(result, state) { @is_reachable(state, @now) }
   }
 
-  vectors.normalized(@predicted(@latest, @now))
+  @beliefs_at(@now)
 }
 
 // Returns what `current` would after advancing to a tick. It keeps the leaps that it prepares, so
@@ -430,7 +434,14 @@ pub fn Filter.forecast(edit self, tick: Int) -> Vector fails Refusal {
   }
 
   if tick < @now { fail :too_early(@now) }
-  @chain.prepare(tick - @latest.tick)
+  @prepare_for(tick)
+  @beliefs_at(tick)
+}
+
+// Returns the probabilities at a tick, if nothing is observed between the latest step and then.
+fn Filter.beliefs_at(self, tick: Tick) -> Vector {
+  require @latest.tick <= tick
+
   vectors.normalized(@predicted(@latest, tick))
 }
 
