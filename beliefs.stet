@@ -66,10 +66,11 @@ pub type Tracker<State: Key + Copy + Owned> {
   filter: Filter,
 }
   claim @states.size == @filter.size() and are_distinct(@states)
-  claim @filter.hindsight == @settings.hindsight
-  claim @filter.allowed_lateness == @settings.allowed_lateness and @filter.keeps_nothing_spare()
-  claim @filter.earliest
-    == max(@filter.latest_tick() - @settings.allowed_lateness, @settings.start_tick)
+  claim @filter.history.hindsight == @settings.hindsight
+  claim @filter.history.allowed_lateness == @settings.allowed_lateness
+    and @filter.history.keeps_nothing_spare()
+  claim @filter.history.earliest
+    == max(@filter.history.latest_tick() - @settings.allowed_lateness, @settings.start_tick)
   claim @filter.timed_states() == if @settings.counts_time { @states.size } else { 0 }
 
 // Takes each state with its starting weight, and the chances of changing in one tick. Only the
@@ -85,8 +86,8 @@ pub fn Tracker.new<State: Key + Copy + Owned + Shown>(
     identical(result.settings, settings)
       and result.states == states.map(pair => pair.0)
       and result.filter.now == settings.start_tick
-      and result.filter.latest_tick() == settings.start_tick
-      and result.filter.revisable_steps() == 0
+      and result.filter.history.latest_tick() == settings.start_tick
+      and result.filter.history.revisable_steps() == 0
       and result.filter.has_no_time()
   }
 
@@ -119,8 +120,8 @@ pub fn Tracker.observe(edit self, tick: Int, likelihood_in: fn(State) -> F64) ->
     fails Refusal {
   spec before = (old self).filter
   spec earliest =
-    max(before.latest_tick() - old @settings.allowed_lateness, old @settings.start_tick)
-  spec steps_late = before.steps_after(tick)
+    max(before.history.latest_tick() - old @settings.allowed_lateness, old @settings.start_tick)
+  spec steps_late = before.history.steps_after(tick)
 
   claim fails == (tick < earliest or any state in @states { not is_weight(likelihood_in(state)) })
   claim if fails { identical(self, old self) } else { @filter.now == max(before.now, tick) }
@@ -133,17 +134,18 @@ pub fn Tracker.observe(edit self, tick: Int, likelihood_in: fn(State) -> F64) ->
   }
 
   claim if succeeds and result == :impossible { @filter.knows_same_as(before) }
-  claim if succeeds and result == :accepted { @filter.keeps_steps_of(before, tick) }
-  claim if succeeds and result == :accepted and not before.has_step_at(tick) {
+  claim if succeeds and result == :accepted { @filter.history.keeps_steps_of(before.history, tick) }
+  claim if succeeds and result == :accepted and not before.history.has_step_at(tick) {
     given = @states.map(likelihood_in).map(number => Weight.of(number))
-    is_cut_down(@filter.evidence_back(steps_late), given, @settings.sway_limit)
+    is_cut_down(@filter.history.step_back(steps_late).evidence, given, @settings.sway_limit)
   }
 
   claim if succeeds and result == :accepted {
-    @filter.latest_tick() == max(before.latest_tick(), tick) and every at, state in @states {
-      @filter.is_possible_from(steps_late, at, tick)
-        == (before.is_possible_from(steps_late, at, tick) and likelihood_in(state) > 0.0)
-    }
+    @filter.history.latest_tick() == max(before.history.latest_tick(), tick)
+      and every at, state in @states {
+        @filter.is_possible_from(steps_late, at, tick)
+          == (before.is_possible_from(steps_late, at, tick) and likelihood_in(state) > 0.0)
+      }
   }
 
   claim if succeeds and result == :accepted {
@@ -206,20 +208,20 @@ pub fn Tracker.forecast(edit self, tick: Int) -> Estimate<State> fails Refusal {
 // Returns the estimate for an earlier step, in the light of all that has been observed since. The
 // latest step is 0 steps back. Returns none if there's no such step, or it's beyond the hindsight.
 pub fn Tracker.revised(self, steps_back: Int) -> Estimate<State>? {
-  claim (result is not none) == (0 <= steps_back <= @filter.revisable_steps())
+  claim (result is not none) == (0 <= steps_back <= @filter.history.revisable_steps())
   claim if result is some(estimate) {
-    estimate.tick == @filter.step_tick(steps_back)
+    estimate.tick == @filter.history.step_tick(steps_back)
       and @is_sound(estimate)
       and @has_hindsight(estimate)
   }
 
-  @revised_at(try @filter.tick_of(steps_back))
+  @revised_at(try @filter.history.tick_of(steps_back))
 }
 
 // Does the same for any tick, silent or not, from the oldest step within the hindsight up to the
 // current tick. Returns none for any other.
 pub fn Tracker.revised_at(self, tick: Int) -> Estimate<State>? {
-  claim (result is not none) == (@filter.oldest_tick() <= tick <= @filter.now)
+  claim (result is not none) == (@filter.history.oldest_revisable_tick() <= tick <= @filter.now)
   claim if result is some(estimate) {
     estimate.tick == tick and @is_sound(estimate) and @has_hindsight(estimate)
   }

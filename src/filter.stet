@@ -4,11 +4,13 @@
 part filter/forward, filter/late, filter/backward, filter/time, filter/terms
 
 import ./chain { Chain }
+import ./history { History }
 import ./outcomes { Outcome, Refusal }
 import ./paths { are_reached, can_reach, only_reached, reach_continues, something_is_reached }
 import ./steps {
-  Step, Tick, any_fits, are_in_order, are_linked, count_after, covers, fits, goes_on, is_next,
-  is_next_time, picking_goes_back, picks_fitting,
+  Step, Tick, TimedStep, any_fits, any_goes_on, are_linked, are_linked_in_time, covers, fits,
+  has_same_evidence, is_next, is_next_time, path_fits_evidence, path_survives_redoing,
+  picking_goes_back, picks_fitting,
 }
 import ./sway { SwayLimit, is_cut_down }
 import ./vectors { Matrix, Vector, has_any_weight, has_no_dead_end, has_weight, links }
@@ -23,42 +25,14 @@ pub type Filter {
   chain: Chain,
   // Only the claims read this. It is stored so that tests can still compare whole filters.
   first: Step,
-  latest: Step,
-  // The steps before the latest, oldest first. One is kept while it's within the hindsight, or a
-  // late observation could go back to it.
-  earlier: Deque<Step>,
-  pub readonly hindsight: Size,
-  pub readonly allowed_lateness: Tick,
-  // The earliest tick that an observation may be for.
-  pub readonly earliest: Tick,
-  // time[state][reached] is the expected ticks in `state` before the latest step, counting only the
-  // paths that are in `reached` at that step. This lets new evidence revise the whole past without
-  // its being kept. It's empty if time isn't being counted.
-  time: Matrix,
-  // What `time` was at the last few of the earlier steps. It's far larger than a step, so it's kept
-  // only for those that a late observation could go back to.
-  earlier_times: Deque<Matrix>,
+  pub readonly history: History,
   pub readonly now: Tick,
-} where latest.tick <= now
-  claim follows(@chain.chances, @first, @latest)
-  claim every step in @earlier { follows(@chain.chances, @first, step) }
-  claim are_in_order(@earlier.items() + [@latest])
-  claim are_linked(@chain.chances, @earlier.items() + [@latest])
-  // There's always a step for a late observation to go back to.
-  claim @earlier_times.size <= @earlier.size and @step_back(@earlier_times.size).tick <= @earliest
-  claim is_time_for(@chain, @first, @latest.tick, @time)
-  claim every back in 1..=@earlier_times.size {
-    is_time_for(@chain, @first, @step_back(back).tick, @time_back(back))
-  }
-  claim every back in 1..=@earlier_times.size {
-    is_next_time(
-      @chain.chances,
-      @step_back(back),
-      @time_back(back),
-      @step_back(back - 1),
-      @time_back(back - 1),
-    )
-  }
+}
+  claim @history.latest_tick() <= @now
+  claim every step in @history.steps() { follows(@chain.chances, @first, step) }
+  claim are_linked(@chain.chances, @history.steps())
+  claim every timed in @history.open_steps() { has_sound_time(@chain, @first, timed) }
+  claim are_linked_in_time(@chain.chances, @history.open_steps())
 
 pub fn Filter.new(
   take start: Vector,
@@ -70,27 +44,17 @@ pub fn Filter.new(
 ) -> Filter {
   proved require chances.size == start.size and has_no_dead_end(chances) and has_any_weight(start)
   claim result.starts_with(old start, old chances, tick) and result.now == tick
-  claim result.revisable_steps() == 0 and result.hindsight == hindsight
-  claim result.allowed_lateness == allowed_lateness
-    and result.earliest == tick
-    and result.keeps_nothing_spare()
+  claim result.history.revisable_steps() == 0 and result.history.hindsight == hindsight
+  claim result.history.allowed_lateness == allowed_lateness
+    and result.history.earliest == tick
+    and result.history.keeps_nothing_spare()
   claim result.has_no_time()
     and result.timed_states() == if counts_time { result.size() } else { 0 }
 
   time = List.filled(if counts_time { start.size } else { 0 }, vectors.zeros(start.size))
-  latest = Step { tick, evidence: vectors.ones(start.size), beliefs: start }
-  Filter {
-    chain: Chain.new(chances, counts_time),
-    first: latest,
-    latest,
-    earlier: Deque(),
-    hindsight,
-    allowed_lateness,
-    earliest: tick,
-    time,
-    earlier_times: Deque(),
-    now: tick,
-  }
+  first = Step { tick, evidence: vectors.ones(start.size), beliefs: start }
+  history = History.new(TimedStep { step: first, time }, hindsight, allowed_lateness)
+  Filter { chain: Chain.new(chances, counts_time), first, history, now: tick }
 }
 
 pub fn Filter.advance_to(edit self, tick: Int) fails Refusal {
@@ -108,16 +72,17 @@ fn Filter.move_clock_to(edit self, tick: Tick) {
 
 // Every call that's given a new tick prepares for it first, so no gap is ever crossed unprepared.
 // That's why the leaps that a forecast adds can't change a later answer, even in its rounding.
-fn Filter.prepare_for(edit self, tick: Tick) { @chain.prepare(tick - @latest.tick) }
+fn Filter.prepare_for(edit self, tick: Tick) { @chain.prepare(tick - @history.latest().tick) }
 
 pub fn Filter.observe(edit self, tick: Int, likelihoods: [F64], sway_limit: SwayLimit?) -> Outcome
     fails Refusal {
   proved require likelihoods.size == @size()
-  proved require @latest_tick() - @allowed_lateness <= @earliest
+  proved require @history.latest_tick() - @history.allowed_lateness <= @history.earliest
   spec before = old self
-  spec steps_late = before.steps_after(tick)
+  spec steps_late = before.history.steps_after(tick)
 
-  claim fails == (tick < before.earliest or likelihoods.any(number => not is_weight(number)))
+  claim fails
+    == (tick < before.history.earliest or likelihoods.any(number => not is_weight(number)))
   claim if fails { identical(self, before) } else { @now == max(before.now, tick) }
   claim @has_same_model_as(before)
   claim if succeeds {
@@ -128,15 +93,16 @@ pub fn Filter.observe(edit self, tick: Int, likelihoods: [F64], sway_limit: Sway
 
   claim if succeeds and result == :impossible { @knows_same_as(before) }
   claim if succeeds and result == :accepted {
-    @keeps_steps_of(before, tick)
-      and @keeps_nothing_spare()
-      and @latest_tick() == max(before.latest_tick(), tick)
-      and @earliest == max(before.earliest, @latest_tick() - @allowed_lateness)
+    @history.keeps_steps_of(before.history, tick)
+      and @history.keeps_nothing_spare()
+      and @history.latest_tick() == max(before.history.latest_tick(), tick)
+      and @history.earliest
+        == max(before.history.earliest, @history.latest_tick() - @history.allowed_lateness)
   }
 
-  claim if succeeds and result == :accepted and not before.has_step_at(tick) {
+  claim if succeeds and result == :accepted and not before.history.has_step_at(tick) {
     is_cut_down(
-      @evidence_back(steps_late),
+      @history.step_back(steps_late).evidence,
       likelihoods.map(number => Weight.of(number)),
       sway_limit,
     )
@@ -158,7 +124,7 @@ pub fn Filter.observe(edit self, tick: Int, likelihoods: [F64], sway_limit: Sway
     }
   }
 
-  if tick < @earliest { fail :too_early(@earliest) }
+  if tick < @history.earliest { fail :too_early(@history.earliest) }
   if likelihoods.find_where(number => not is_weight(number)) is some(at) {
     fail :bad_likelihood(at)
   }
@@ -174,13 +140,13 @@ pub fn Filter.observe(edit self, tick: Int, likelihoods: [F64], sway_limit: Sway
   }
 
   // With no step after the tick, there's no hindsight to rule a state out.
-  prove if tick >= @latest.tick {
+  prove if tick >= @history.latest().tick {
     steps_late == 0 and every state in 0..@size() {
       @is_possible_with_hindsight(state, tick) == @is_possible_without_hindsight(state, tick)
     }
   }
 
-  outcome = if tick < @latest.tick {
+  outcome = if tick < @history.latest().tick {
     @take_in_late(tick, evidence)
   } else {
     @take_in(tick, evidence)
@@ -188,32 +154,11 @@ pub fn Filter.observe(edit self, tick: Int, likelihoods: [F64], sway_limit: Sway
 
   if outcome == :accepted {
     spec whole = self
-    @forget()
+    @history.forget()
     proof tail_keeps_steps(before, whole, self, tick, observed)
   }
 
   outcome
-}
-
-// Moves the earliest tick up behind the latest step, and drops what no call can need any more.
-fn Filter.forget(edit self) {
-  claim @earliest == max(old @earliest, @latest.tick - @allowed_lateness)
-  claim @is_tail_of(old self) and @keeps_nothing_spare()
-
-  @earliest = max(@earliest, @latest.tick - @allowed_lateness)
-
-  // An observation for the earliest tick would go back to the last step that isn't after it.
-  while @earlier_times.size > 0 and @step(@earlier_times.size - 1).tick <= @earliest {
-    decreases @earlier_times.size
-
-    @earlier_times.pop_front()
-  }
-
-  while @earlier.size > max(@hindsight, @earlier_times.size) {
-    decreases @earlier.size
-
-    @earlier.pop_front()
-  }
 }
 
 pub fn Filter.current(self) -> Vector {
@@ -255,20 +200,4 @@ pub fn Filter.forecast(edit self, tick: Int) -> Vector fails Refusal {
   if tick < @now { fail :too_early(@now) }
   @prepare_for(tick)
   @beliefs_at(tick)
-}
-
-// Returns the tick of the step that's this many before the latest, if it's within the hindsight.
-pub fn Filter.tick_of(self, steps_back: Int) -> Int? {
-  claim result == @step_tick(steps_back)
-
-  if 0 <= steps_back <= @count_revisable_steps() { @step(steps_back).tick } else { none }
-}
-
-// Steps that are kept only for late observations don't extend the hindsight.
-fn Filter.count_revisable_steps(self) -> Size { min(@earlier.size, @hindsight) }
-
-fn Filter.step(self, steps_back: Size) -> read Step {
-  require steps_back <= @earlier.size
-
-  if steps_back == 0 { @latest } else { @earlier[@earlier.size - steps_back] }
 }

@@ -1,8 +1,8 @@
 // The steps that a filter keeps, and what they say about the states that were possible in between.
-// All but the type is only for the proofs.
+// All but the types is only for the proofs.
 
 import ./paths { are_sources, can_reach, has_path, reach_splits }
-import ./vectors { Vector, has_weight, links }
+import ./vectors { Matrix, Vector, has_weight, links }
 import ./visits { can_have_time }
 import ./weight { Weight }
 
@@ -15,6 +15,19 @@ pub data Step {
   evidence: Vector,
   // The probabilities at this tick, given what had been observed by then.
   beliefs: Vector,
+}
+
+// All that the forward pass needs to go on from a step.
+pub data TimedStep {
+  step: Step,
+  // time[state][reached] is the expected ticks in `state` before this step, counting only the paths
+  // that are in `reached` at this step. This lets new evidence revise the whole past without its
+  // being kept. It's empty if time isn't being counted.
+  time: Matrix,
+}
+
+pub spec fn has_same_evidence(step: Step, other: Step) -> Bool {
+  step.tick == other.tick and identical(step.evidence, other.evidence)
 }
 
 pub spec fn are_in_order(steps: [Step]) -> Bool {
@@ -37,20 +50,19 @@ pub spec fn are_linked(chances: [Vector], steps: [Step]) -> Bool {
 }
 
 // Whether a step has time for just the paths that fit both the step before it and its evidence.
-pub spec fn is_next_time(
-  chances: [Vector],
-  before: Step,
-  time_before: [Vector],
-  step: Step,
-  time: [Vector],
-) -> Bool {
-  every state, row in time_before {
+pub spec fn is_next_time(chances: [Vector], before: TimedStep, next: TimedStep) -> Bool {
+  gap = next.step.tick - before.step.tick
+  every state, row in before.time {
     every reached in 0..chances.size {
-      links(time, state, reached)
-        == (can_have_time(chances, before.beliefs, row, state, reached, step.tick - before.tick)
-          and has_weight(step.evidence, reached))
+      links(next.time, state, reached)
+        == (can_have_time(chances, before.step.beliefs, row, state, reached, gap)
+          and has_weight(next.step.evidence, reached))
     }
   }
+}
+
+pub spec fn are_linked_in_time(chances: [Vector], steps: [TimedStep]) -> Bool {
+  every at in 1..steps.size { is_next_time(chances, steps[at - 1], steps[at]) }
 }
 
 // How many of the last steps are after a tick.
@@ -93,6 +105,37 @@ pub spec fn goes_on(chances: [Vector], steps: [Step], next: Int, state: Int, tic
       and has_weight(steps[next].beliefs, to)
       and goes_on(chances, steps, next + 1, to, steps[next].tick)
   }
+}
+
+// Whether one can from a state that some step leaves possible.
+pub spec fn any_goes_on(chances: [Vector], steps: [Step], next: Int, from: Step) -> Bool {
+  any state in 0..chances.size {
+    has_weight(from.beliefs, state) and goes_on(chances, steps, next, state, from.tick)
+  }
+}
+
+// Such a path reaches a state that the next step's evidence allows.
+pub proof fn path_fits_evidence(chances: [Vector], steps: [Step], next: Int, from: Step) {
+  require 1 <= next < steps.size, is_next(chances, steps[next - 1], steps[next])
+  require any_goes_on(chances, steps, next, from)
+  claim any state in 0..chances.size {
+    can_reach(chances, from.beliefs, state, steps[next].tick - from.tick)
+      and has_weight(steps[next].evidence, state)
+  }
+}
+
+// It goes on from there, once that step has been worked out again.
+pub proof fn path_survives_redoing(
+  chances: [Vector],
+  steps: [Step],
+  next: Int,
+  from: Step,
+  redone: Step,
+) {
+  require 1 <= next < steps.size, is_next(chances, steps[next - 1], steps[next])
+  require any_goes_on(chances, steps, next, from)
+  require has_same_evidence(redone, steps[next]), is_next(chances, from, redone)
+  claim any_goes_on(chances, steps, next + 1, redone)
 }
 
 // Whether, of the states that a step can reach by a tick, just those that fit have a likelihood.

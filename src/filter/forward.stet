@@ -4,8 +4,8 @@ part of filter
 
 // Takes in evidence for the latest step's tick, or for one after it.
 fn Filter.take_in(edit self, tick: Tick, take evidence: Vector) -> Outcome {
-  proved require @latest.tick <= tick <= @now, evidence.size == @size()
-  claim @has_same_limits_as(old self)
+  proved require @history.latest_tick() <= tick <= @now, evidence.size == @size()
+  claim @has_same_model_and_clock_as(old self)
   claim (result == :accepted) == any state in 0..@size() {
     (old self).is_possible_without_hindsight(state, tick) and has_weight(old evidence, state)
   }
@@ -13,12 +13,12 @@ fn Filter.take_in(edit self, tick: Tick, take evidence: Vector) -> Outcome {
   claim if result == :impossible {
     identical(self, old self)
   } else {
-    @latest.tick == tick
-      and @goes_on_from(old self)
+    @history.latest_tick() == tick
+      and @history.goes_on_from(old @history)
       and @has_weighed(old self, 0, tick, old evidence)
   }
 
-  joint = vectors.pairwise(@predicted(@latest, tick), evidence)
+  joint = vectors.pairwise(@predicted(@history.latest(), tick), evidence)
 
   // Stating this once saves the prover a long search.
   prove every state in 0..@size() {
@@ -32,46 +32,46 @@ fn Filter.take_in(edit self, tick: Tick, take evidence: Vector) -> Outcome {
   total = vectors.total(joint)
   factors = evidence.map(weight => weight.divided_by(total))
   time = @time_until(tick).map(row => vectors.pairwise(row, factors))
-  @record(Step { tick, evidence, beliefs: vectors.normalized(joint) }, time)
+  @record(TimedStep { step: Step { tick, evidence, beliefs: vectors.normalized(joint) }, time })
   :accepted
 }
 
-fn Filter.record(edit self, take step: Step, take time: Matrix) {
-  require @latest.tick <= step.tick <= @now
-  proved require follows(@chain.chances, @first, step) and is_next(@chain.chances, @latest, step)
-  proved require is_time_for(@chain, @first, step.tick, time)
-    and is_next_time(@chain.chances, @latest, @time, step, time)
-  claim @latest.tick == (old step).tick and identical(@latest.beliefs, (old step).beliefs)
-  claim @has_same_limits_as(old self) and @goes_on_from(old self)
-  claim @latest.tick == old @latest.tick or identical(@latest.evidence, (old step).evidence)
-  claim identical(@time, old time)
+// Adds a step, or joins it to the latest one if that has the same tick.
+fn Filter.record(edit self, take next: TimedStep) {
+  spec before = (old @history).timed_step_back(0)
+  spec step = (old next).step
 
-  if step.tick == @latest.tick {
-    prove every state in 0..@size() {
-      @is_possible_without_hindsight(state, step.tick) == has_weight(@latest.beliefs, state)
-    }
+  proved require @history.latest_tick() <= next.step.tick <= @now
+  proved require follows(@chain.chances, @first, next.step) and has_sound_time(@chain, @first, next)
+  proved require is_next(@chain.chances, @history.step_back(0), next.step)
+  proved require is_next_time(@chain.chances, @history.timed_step_back(0), next)
+  claim @has_same_model_and_clock_as(old self) and @history.goes_on_from(old @history)
+  claim @history.latest_tick() == step.tick and identical(@history.latest().beliefs, step.beliefs)
+  claim step.tick == before.step.tick or identical(@history.latest().evidence, step.evidence)
+  claim identical(@history.time_back(0), (old next).time)
 
-    prove every state in 0..@time.size {
-      every reached in 0..@size() {
-        links(time, state, reached)
-          == (links(@time, state, reached) and has_weight(step.evidence, reached))
-      }
-    }
+  if next.step.tick > @history.latest().tick { return @history.push(next) }
 
-    @latest = Step { ..step, evidence: vectors.pairwise(@latest.evidence, step.evidence) }
-    @time = time
-    return
+  prove every state in 0..@size() {
+    @is_possible_without_hindsight(state, step.tick) == has_weight(before.step.beliefs, state)
   }
 
-  @earlier.push_back(replace(edit @latest, step))
-  @earlier_times.push_back(replace(edit @time, time))
+  prove every state in 0..@timed_states() {
+    every reached in 0..@size() {
+      links(next.time, state, reached)
+        == (links(before.time, state, reached) and has_weight(step.evidence, reached))
+    }
+  }
+
+  next.step.evidence = vectors.pairwise(@history.latest().evidence, next.step.evidence)
+  @history.replace_latest(next)
 }
 
 // Returns the probabilities at a tick, if nothing is observed between the latest step and then.
 fn Filter.beliefs_at(self, tick: Tick) -> Vector {
-  require @latest.tick <= tick
+  proved require @history.latest_tick() <= tick
 
-  vectors.normalized(@predicted(@latest, tick))
+  vectors.normalized(@predicted(@history.latest(), tick))
 }
 
 // Returns the weights at a tick, if nothing was observed between the step and then.

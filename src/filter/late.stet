@@ -5,11 +5,12 @@ part of filter
 // Undoes the steps after a tick, takes in the evidence, and then takes those steps in again.
 fn Filter.take_in_late(edit self, tick: Tick, take evidence: Vector) -> Outcome {
   proved require evidence.size == @size()
-  proved require @earliest <= tick < @latest.tick
+  proved require @history.earliest <= tick < @history.latest_tick()
   spec before = old self
-  spec steps_late = before.steps_after(tick)
+  spec steps = before.history.steps()
+  spec steps_late = before.history.steps_after(tick)
 
-  claim @has_same_limits_as(before)
+  claim @has_same_model_and_clock_as(before) and @history.earliest == before.history.earliest
   claim (result == :accepted) == any state in 0..@size() {
     before.is_possible_with_hindsight(state, tick) and has_weight(old evidence, state)
   }
@@ -17,105 +18,56 @@ fn Filter.take_in_late(edit self, tick: Tick, take evidence: Vector) -> Outcome 
   claim if result == :impossible {
     identical(self, before)
   } else {
-    @latest.tick == before.latest.tick
-      and @keeps_steps_of(before, tick)
+    @history.latest_tick() == before.history.latest_tick()
+      and @history.keeps_steps_of(before.history, tick)
       and @has_weighed(before, steps_late, tick, old evidence)
   }
 
   if not vectors.dot(@smoothed(tick), evidence).is_positive() { return :impossible }
 
-  var undone = @undo_steps_after(tick)
-  prove identical(@latest, before.step_back(steps_late))
-    and identical(@time, before.time_back(steps_late))
-  prove every at in 0..before.steps().size {
-    covers(before.steps(), at, tick) == (at == @earlier.size)
-  }
+  var undone = @history.undo_steps_after(tick)
+  prove identical(@history.latest(), before.history.step_back(steps_late))
+  prove every at in 0..steps.size { covers(steps, at, tick) == (at == @history.steps().size - 1) }
 
   spec rewound = self
-  prove rewound.steps_after(tick) == 0
+  prove rewound.history.steps_after(tick) == 0
 
   // Some path fits both this evidence and all the rest, so none of it can be impossible.
   _ = @take_in(tick, evidence)
   spec joined = self
   while undone.pop() is some(step) {
     decreases undone.size
-    invariant @has_same_limits_as(before) and undone.size <= steps_late
-    invariant @earlier.size + undone.size == joined.earlier.size + steps_late
-    invariant @earlier_times.size + undone.size == joined.earlier_times.size + steps_late
-    invariant every back in 0..=joined.earlier.size {
-      identical(@step_back(back + steps_late - undone.size), joined.step_back(back))
-    }
-
-    invariant every back in 0..=joined.earlier_times.size {
-      identical(@time_back(back + steps_late - undone.size), joined.time_back(back))
-    }
-
+    invariant @has_same_model_and_clock_as(before) and undone.size <= steps_late
+    invariant @history.adds_to(joined.history, steps_late - undone.size)
     invariant every back in undone.size..steps_late {
-      has_same_evidence(@step_back(back - undone.size), before.step_back(back))
+      has_same_evidence(@history.step_back(back - undone.size), before.history.step_back(back))
     }
 
-    invariant undone.size == 0 or @latest.tick < before.step_back(undone.size - 1).tick
-    invariant any state in 0..@size() {
-      has_weight(@latest.beliefs, state)
-        and goes_on(
-          @chain.chances,
-          before.steps(),
-          before.steps().size - undone.size,
-          state,
-          @latest.tick,
-        )
-    }
+    invariant undone.size == 0
+      or @history.latest_tick() < before.history.step_back(undone.size - 1).tick
+    invariant any_goes_on(@chain.chances, steps, steps.size - undone.size, @history.step_back(0))
 
     // That path goes through this step, in a state that its evidence allows.
-    spec at = before.earlier.size - undone.size
-    prove identical(step, before.steps()[at])
-      and is_next(@chain.chances, before.steps()[at - 1], step)
-    prove any state in 0..@size() {
-      @is_possible_without_hindsight(state, step.tick)
-        and has_weight(step.evidence, state)
-        and goes_on(@chain.chances, before.steps(), at + 1, state, step.tick)
-    }
-
+    spec at = steps.size - 1 - undone.size
+    spec from = @history.step_back(0)
+    prove identical(step, steps[at]) and is_next(@chain.chances, steps[at - 1], step)
+    proof path_fits_evidence(@chain.chances, steps, at, from)
     @redo_step(step)
+    proof path_survives_redoing(@chain.chances, steps, at, from, @history.step_back(0))
   }
 
   :accepted
 }
 
-// Returns the steps that it undid, latest first.
-fn Filter.undo_steps_after(edit self, tick: Tick) -> List<Step> {
-  proved require @earliest <= tick
-  claim result.size == (old self).steps_after(tick) and @has_undone(old self, result)
-
-  var undone = List<Step>()
-  while tick < @latest.tick {
-    decreases @earlier.size
-    invariant undone.size <= (old self).steps_after(tick) and @has_undone(old self, undone)
-
-    undone.push(@undo_step())
-  }
-
-  undone
-}
-
-fn Filter.undo_step(edit self) -> Step {
-  proved require @earlier_times.size > 0, @earlier.size > 0
-  claim @earlier.size == old @earlier.size - 1
-  claim @has_same_limits_as(old self) and (old self).is_one_step_past(self)
-  claim identical(result, old @latest)
-
-  @time = @earlier_times.pop_back() else never
-  replace(edit @latest, @earlier.pop_back() else never)
-}
-
 fn Filter.redo_step(edit self, take step: Step) {
-  proved require @latest.tick < step.tick <= @now and step.evidence.size == @size()
+  proved require @history.latest_tick() < step.tick <= @now and step.evidence.size == @size()
   proved require any state in 0..@size() {
     @is_possible_without_hindsight(state, step.tick) and has_weight(step.evidence, state)
   }
 
-  claim @has_same_limits_as(old self) and @is_one_step_past(old self)
-  claim has_same_evidence(@latest, old step) and is_next(@chain.chances, old @latest, @latest)
+  claim @has_same_model_and_clock_as(old self) and @history.goes_on_from(old @history)
+  claim has_same_evidence(@history.latest(), old step)
+    and is_next(@chain.chances, old @history.latest(), @history.latest())
 
   _ = @take_in(step.tick, step.evidence)
 }

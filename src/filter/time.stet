@@ -13,13 +13,16 @@ pub fn Filter.expected_ticks(self) -> Vector {
   @time_until(@now).map(row => vectors.total(row))
 }
 
+// Returns the latest step's time, carried on through silence to a tick.
 fn Filter.time_until(self, tick: Tick) -> Matrix {
-  require @latest.tick <= tick
-  spec past = @latest.tick - @first.tick
-  spec gap = tick - @latest.tick
+  spec latest = @history.step_back(0)
+  spec time = @history.time_back(0)
+  spec past = latest.tick - @first.tick
+  spec gap = tick - latest.tick
 
-  claim result.size == @time.size and every state, row in result {
-    are_timed(@chain.chances, @latest.beliefs, @time[state], row, state, gap)
+  proved require latest.tick <= tick
+  claim result.size == time.size and every state, row in result {
+    are_timed(@chain.chances, latest.beliefs, time[state], row, state, gap)
   }
 
   claim every state, row in result {
@@ -28,8 +31,8 @@ fn Filter.time_until(self, tick: Tick) -> Matrix {
     time_needs_reaching(
       @chain.chances,
       @first.beliefs,
-      @latest.beliefs,
-      @time[state],
+      latest.beliefs,
+      time[state],
       row,
       state,
       past,
@@ -37,5 +40,6 @@ fn Filter.time_until(self, tick: Tick) -> Matrix {
     )
   }
 
-  @chain.forward_time(@latest.beliefs, @time, tick - @latest.tick)
+  step = @history.latest()
+  @chain.forward_time(step.beliefs, @history.latest_time(), tick - step.tick)
 }
