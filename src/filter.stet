@@ -66,6 +66,8 @@ pub fn Filter.advance_to(edit self, tick: Int) fails Refusal {
 }
 
 fn Filter.move_clock_to(edit self, tick: Tick) {
+  claim @now == max(old @now, tick) and @knows_same_as(old self)
+
   @prepare_for(tick)
   @now = max(@now, tick)
 }
@@ -139,13 +141,7 @@ pub fn Filter.observe(edit self, tick: Int, likelihoods: [F64], sway_limit: Sway
     @is_possible_with_hindsight(state, tick) == before.is_possible_with_hindsight(state, tick)
   }
 
-  // With no step after the tick, there's no hindsight to rule a state out.
-  prove if tick >= @history.latest().tick {
-    steps_late == 0 and every state in 0..@size() {
-      @is_possible_with_hindsight(state, tick) == @is_possible_without_hindsight(state, tick)
-    }
-  }
-
+  proof hindsight_needs_a_later_step(self, tick)
   outcome = if tick < @history.latest().tick {
     @take_in_late(tick, evidence)
   } else {

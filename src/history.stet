@@ -112,7 +112,11 @@ spec fn History.size(self) -> Int { @settled.size + @open.size }
 
 // These two stand for the latest step if they're asked for one that isn't kept.
 pub spec fn History.step_back(self, back: Int) -> Step {
-  @steps()[@size() - 1 - if 0 <= back < @size() { back } else { 0 }]
+  if @open.size <= back < @size() {
+    @settled.items()[@size() - 1 - back]
+  } else {
+    @timed_step_back(back).step
+  }
 }
 
 pub spec fn History.timed_step_back(self, back: Int) -> TimedStep {

@@ -1,5 +1,5 @@
 // The steps that a filter keeps, and what they say about the states that were possible in between.
-// All but the types is only for the proofs.
+// All but the types is only for the proofs. Each `opaque` saves the filter's proofs a long search.
 
 import ./paths { are_sources, can_reach, has_path, reach_splits }
 import ./vectors { Matrix, Vector, has_weight, links }
@@ -85,6 +85,8 @@ pub spec fn covers(steps: [Step], at: Int, tick: Int) -> Bool {
 // Whether some path is in a state at a tick, and is in a state that's possible at the step `at` and
 // at each step after it.
 pub spec fn fits(chances: [Vector], steps: [Step], at: Int, state: Int, tick: Int) -> Bool {
+  opaque
+
   0 <= at < steps.size
     and can_reach(chances, steps[at].beliefs, state, tick - steps[at].tick)
     and goes_on(chances, steps, at + 1, state, tick)
@@ -97,6 +99,8 @@ pub spec fn any_fits(chances: [Vector], steps: [Step], at: Int, tick: Int) -> Bo
 // Whether a path can go on from a state at a tick, through a possible state at each step from
 // `next`.
 pub spec fn goes_on(chances: [Vector], steps: [Step], next: Int, state: Int, tick: Int) -> Bool {
+  opaque
+
   decreases steps.size - next
 
   if not (0 <= next < steps.size) { return true }

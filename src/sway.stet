@@ -35,6 +35,8 @@ pub fn limited(take likelihoods: Vector, limit: SwayLimit?) -> Vector {
 
 // Whether just the likelihoods that are above 0 but beyond the limit have been raised to it.
 pub spec fn is_cut_down(counted: [Weight], given: [Weight], limit: SwayLimit?) -> Bool {
+  opaque  // This saves a long search, in each program that imports the package.
+
   ratio = limit else return identical(counted, given)
   counted.size == given.size and every largest in given {
     if every other in given { not largest.is_below(other) } {

@@ -129,3 +129,13 @@ proof fn tail_keeps_steps(
   claim tail.history.keeps_steps_of(before.history, tick)
     and tail.has_weighed(before, steps_late, tick, evidence)
 }
+
+// With no step after a tick, there's no hindsight to rule a state out.
+proof fn hindsight_needs_a_later_step(filter: Filter, tick: Int) {
+  claim if tick >= filter.history.latest_tick() {
+    filter.history.steps_after(tick) == 0 and every state in 0..filter.size() {
+      filter.is_possible_with_hindsight(state, tick)
+        == filter.is_possible_without_hindsight(state, tick)
+    }
+  }
+}
