@@ -1,6 +1,8 @@
 // Carries beliefs across a gap of silent ticks, in time that grows with the logarithm of the gap.
 
-import ./paths { are_reached, are_sources, can_reach, has_path, paths_join, reach_splits, spans }
+import ./paths {
+  are_reached, are_sources, can_reach, has_path, paths_double, paths_join, reach_splits, spans,
+}
 import ./vectors { Matrix, Vector, has_no_dead_end, has_weight, is_square, leads_to, links }
 import ./visits { are_timed, can_have_time, can_visit, spans_visits, time_splits, visits_double }
 import ./weight { Weight }
@@ -45,8 +47,8 @@ pub fn Chain.new(take chances: Matrix, counts_time: Bool) -> Chain {
 // Adds the leaps that make any gap up to this size quick to cross. Such a gap takes one leap for
 // each bit that's set in its length, so longer leaps that are added later can't change its answer,
 // even in its rounding. A gap that wasn't prepared for takes more leaps, and gets the same answer
-// only up to rounding.
-pub fn Chain.prepare(edit self, gap: Int) {
+// only up to rounding. This is inline because there's seldom a leap to add.
+pub inline fn Chain.prepare(edit self, gap: Int) {
   claim identical(@chances, old @chances) and @timed_states() == (old self).timed_states()
 
   while @leaps[@leaps.size - 1].ticks <= gap / 2 {
@@ -59,7 +61,7 @@ pub fn Chain.prepare(edit self, gap: Int) {
         links(next.chances, from, to) == has_path(@chances, from, to, next.ticks)
       }
     } by {
-      paths_join(@chances, from, to, longest.ticks, longest.ticks)
+      paths_double(@chances, longest.chances, from, to, longest.ticks)
     }
 
     prove every state in 0..next.time.size {

@@ -74,7 +74,9 @@ fn Filter.move_clock_to(edit self, tick: Tick) {
 
 // Every call that's given a new tick prepares for it first, so no gap is ever crossed unprepared.
 // That's why the leaps that a forecast adds can't change a later answer, even in its rounding.
-fn Filter.prepare_for(edit self, tick: Tick) { @chain.prepare(tick - @history.latest().tick) }
+inline fn Filter.prepare_for(edit self, tick: Tick) {
+  @chain.prepare(tick - @history.latest().tick)
+}
 
 pub fn Filter.observe(edit self, tick: Int, likelihoods: [F64], sway_limit: SwayLimit?) -> Outcome
     fails Refusal {

@@ -64,6 +64,16 @@ pub spec fn spans(chances: [Vector], matrix: [Vector], ticks: Int) -> Bool {
   }
 }
 
+// The matrix for some ticks says which paths there are of twice as many.
+pub proof fn paths_double(chances: [Vector], matrix: [Vector], from: Int, to: Int, ticks: Int) {
+  require ticks >= 0, spans(chances, matrix, ticks)
+  require 0 <= from < chances.size, 0 <= to < chances.size
+  claim has_path(chances, from, to, ticks * 2)
+    == any via in 0..chances.size { links(matrix, from, via) and links(matrix, via, to) }
+
+  paths_join(chances, from, to, ticks, ticks)
+}
+
 // Reaching a state takes reaching some state on the way, at any tick that's chosen.
 pub proof fn reach_splits(chances: [Vector], start: [Weight], to: Int, first: Int, second: Int) {
   require first >= 0, second >= 0, 0 <= to < chances.size
