@@ -13,9 +13,13 @@
 10. The package never stops a program or a library that imports it from being released, whatever its type of state. This doesn't cover an importer that says `must not panic`.
 
 ## Other rules
-- Rounding decides whether a state's chances are within 1e-6 of 1 at the very limit. A lone chance of 0.999999 is just outside it, and leaves a chance of staying.
+- A state's chances are added as F64s, in the order that they were given, so rounding decides at the very limit of 1e-6. A lone chance of 0.999999 is just outside it, and leaves a chance of staying.
+- The starting tick and the allowed lateness can't be negative, and may be as large as any tick.
+- A tick's time counts toward the state that it starts in.
 - A probability or an expected time that's above zero but below the smallest normal F64, about 2e-308, is returned as that number.
 - Several observations at one tick are treated as independent, and make one step. One at the starting tick is part of the start.
 - An observation that arrives after the time has been advanced past it counts at its own tick, and the current tick stays where it is.
+- A late observation that makes a new step can push the oldest step out of the hindsight.
+- The sway limit applies only to likelihoods, and not to starting weights or chances of changing.
 - An observation that's both too early and has a bad likelihood is refused as too early. One with several bad likelihoods is refused for the first.
 - Revised estimates name a state by the same rule as the current one.
