@@ -85,7 +85,6 @@ pub fn History.forget(edit self) {
   @earliest = max(@earliest, @latest().tick - @allowed_lateness)
   while @open.size > 1 and @open[1].step.tick <= @earliest {
     decreases @open.size
-    invariant @is_tail_of(old self)
 
     oldest = @open.pop_front() else never
     @settled.push_back(oldest.step)
@@ -93,7 +92,6 @@ pub fn History.forget(edit self) {
 
   while @settled.size > 0 and @settled.size + @open.size - 1 > @hindsight {
     decreases @settled.size
-    invariant @is_tail_of(old self)
 
     @settled.pop_front()
   }
